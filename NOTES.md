@@ -1,0 +1,22 @@
+# Notes
+
+## Open questions about the spec
+- **What makes an occurrence "disturbed"?** Taken to be a swing larger than a limit that the user
+  chooses, or another event's response reaching into the window. Overlap is rejected unless the
+  user allows it, since a blend of two responses looks just like a clean one.
+- **Is "delay" the time to the response's onset, or to its peak?** Taken to be the peak, which
+  needs no second threshold.
+- **Where does "recovery time" start and end?** Taken to run from the peak until the mean is back
+  within a share of the peak's height, a tenth by default, and doesn't clearly leave again.
+- **Can a trigger's fate be looked up later?** No, since that would need a history that grows for
+  ever. Each verdict is returned once, by the call that reaches it, and counts are kept by label.
+
+## Rules that must always hold
+1. Each of my triggers is exactly one of accepted, pending, or rejected with a reason. None is lost
+   or counted twice.
+2. A window counts whole or not at all, so every offset has the same count.
+3. An incomplete or disturbed window never touches my average.
+4. A label's response is the mean and spread of its own accepted windows, each lined up on its
+   trigger, less the level before that trigger.
+5. I'm told of a peak only when it stands out from its standard error by the margin that I chose.
+6. However long I run, only a short history of readings is held.

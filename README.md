@@ -1,0 +1,2 @@
+# evoked
+Averages the readings before and after each trigger into one typical response. SPEC.md has the brief.
