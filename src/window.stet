@@ -1,0 +1,34 @@
+// Decides whether one window's readings are fit to average, and subtracts their level.
+
+import ./settings { Length, Positive }
+import ./trigger { Reason }
+
+// Up to this size, the sums that an average keeps fit in an F64, however many windows it has.
+pub const largest_reading = 1e290
+
+// Returns what's wrong with a window's readings, if anything. A missing reading is a NaN.
+pub fn flaw(readings: [F64], max_swing: Positive?) -> Reason? {
+  if readings.any(reading => reading.is_nan()) { return :missing_reading }
+  if readings.any(reading => reading.abs() > largest_reading) { return :reading_too_large }
+  if max_swing is some(limit) and swing(readings) > limit { return :swing_too_large }
+  none
+}
+
+fn swing(readings: [F64]) -> F64 {
+  highest = readings.max() else return 0.0
+  lowest = readings.min() else return 0.0
+  highest - lowest
+}
+
+// Returns each reading less the mean of the first `before` readings.
+pub fn without_level(readings: [F64], before: Length) -> List<F64> {
+  require before <= readings.size
+
+  claim result.size == readings.size
+
+  // Measuring from one of the readings makes a flat line exactly zero. The plain mean would leave
+  // the same rounding error in every window, which has no spread and so would pass for a peak.
+  origin = readings[0]
+  level = readings[..before].sum(reading => reading - origin) / F64(before)
+  readings.map(reading => (reading - origin) - level)
+}
