@@ -1,8 +1,21 @@
 // Triggers, and what can become of them.
 
+// An event. Its position is the number of the reading at which it happened, counting from 0.
+// Triggers are ordered by position, and then by label.
+pub data Trigger { position: Int, label: Text }
+
+pub Trigger is Ordered
+
 // Why a trigger's window was left out of the average.
 pub table Reason    | description: Str {
+  duplicate         | "the same label is already pending at that position"
   missing_reading   | "a reading in its window is missing"
   reading_too_large | "a reading in its window is infinite, or too large to average"
   swing_too_large   | "its window swings by more than max_swing"
 }
+
+// What happens to a trigger as it's reported.
+pub type Admission = pending | rejected(Reason)
+
+// What happens to a pending trigger in the end.
+pub type Verdict = accepted | rejected(Reason)

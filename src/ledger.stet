@@ -1,0 +1,36 @@
+// Keeps the triggers that are waiting for a verdict, and a tally of all the triggers by label.
+
+import sorted { SortedMap }
+import ./tally { Tally }
+import ./trigger { Admission, Reason, Trigger, Verdict }
+
+pub type Ledger { queue: SortedMap<Trigger, ()>, tallies: Map<Text, Tally> }
+
+pub fn Ledger.new() -> Ledger { Ledger { queue: SortedMap.new(), tallies: Map() } }
+
+// Counts a new trigger, and queues it unless there's a reason to refuse it.
+pub fn Ledger.admit(edit self, trigger: Trigger, refusal: Reason?) -> Admission {
+  admission: Admission = match refusal {
+    some(reason) => :rejected(reason)
+    // The same window twice is no more evidence than once, but would shrink the standard error.
+    none => if @queue.put(trigger, ()) is none { :pending } else { :rejected(:duplicate) }
+  }
+
+  @tallies.get_or_insert(trigger.label, Tally()).admit(admission)
+  admission
+}
+
+// The position of the earliest pending trigger.
+pub fn Ledger.first_position(self) -> Int? { (try @queue.first()).key.position }
+
+// Gives the earliest pending trigger its verdict, and returns that trigger.
+pub fn Ledger.settle_first(edit self, verdict: Verdict) -> Trigger {
+  entry = @queue.pop_first() else panic("no trigger is pending")
+  edit tally = @tallies.get(entry.key.label) else panic("a pending trigger wasn't counted")
+  tally.settle(verdict)
+  entry.key
+}
+
+pub fn Ledger.pending(self) -> List<Trigger> { @queue.keys() }
+pub fn Ledger.labels(self) -> List<Text> { @tallies.keys() }
+pub fn Ledger.tally(self, label: Str) -> Tally { @tallies.get(label) else Tally() }

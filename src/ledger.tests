@@ -1,0 +1,28 @@
+fn at(position: Int, label: Str) -> Trigger { Trigger { position, label } }
+
+test "triggers are settled in order of position, however they were reported" {
+  var ledger = Ledger()
+  for trigger in [at(9, "door"), at(4, "valve"), at(4, "door")] {
+    expect ledger.admit(trigger, none) == :pending
+  }
+
+  expect ledger.first_position() == 4
+  expect ledger.settle_first(:accepted) == at(4, "door")
+  expect ledger.pending() == [at(4, "valve"), at(9, "door")]
+  expect ledger.labels() == ["door", "valve"]
+}
+
+test "each trigger is counted once, under its own label" {
+  var ledger = Ledger()
+  for position in 1..=3 { _ = ledger.admit(at(position, "door"), none) }
+  expect ledger.admit(at(2, "door"), none) == :rejected(:duplicate)
+  expect ledger.admit(at(5, "door"), :missing_reading) == :rejected(:missing_reading)
+  _ = ledger.settle_first(:accepted)
+  _ = ledger.settle_first(:rejected(:missing_reading))
+
+  tally = ledger.tally("door")
+  expect (tally.triggers, tally.accepted, tally.pending, tally.rejected) == (5, 1, 1, 3)
+  expect tally.rejected_for(:duplicate) == 1 and tally.rejected_for(:missing_reading) == 2
+  expect tally.rejected_for(:swing_too_large) == 0
+  expect ledger.tally("valve").triggers == 0
+}
