@@ -1,3 +1,104 @@
 // Averages the readings around each trigger into one typical response for the trigger's label.
+//
+// Readings are evenly spaced, so time is counted in them: a position is a reading's number, from 0,
+// and an offset is a distance from a trigger.
 
 pub module
+
+import ./src/average { Average }
+import ./src/history { History }
+import ./src/ledger { Ledger }
+import ./src/response
+import ./src/settings
+import ./src/tally
+import ./src/trigger
+import ./src/window
+
+pub type Settings = settings.Settings
+pub type Length = settings.Length
+pub type Positive = settings.Positive
+pub type Trigger = trigger.Trigger
+pub type Admission = trigger.Admission
+pub type Verdict = trigger.Verdict
+pub type Reason = trigger.Reason
+pub type Outcome = trigger.Outcome
+pub type Tally = tally.Tally
+pub type Response = response.Response
+pub type Point = response.Point
+
+pub type Averager {
+  pub readonly settings: Settings,
+  history: History,
+  ledger: Ledger,
+  averages: Map<Text, Average>,
+}
+
+pub fn Averager.new(settings: Settings) -> Averager {
+  Averager { settings, history: History(settings.width()), ledger: Ledger(), averages: Map() }
+}
+
+// The number of readings so far, which is also the position that the next one will have.
+pub fn Averager.position(self) -> Size { @history.end }
+
+// Reports an event at the position of a past or future reading. If the trigger is pending, its
+// outcome will be returned by the call that adds the last reading that it's waiting for.
+pub fn Averager.trigger(edit self, label: Str, position: Int) -> ignorable Admission {
+  @ledger.admit(Trigger { position, label }, @refusal(position))
+}
+
+// Adds the next reading, and returns the outcomes of the triggers that were waiting for it. A NaN
+// stands for a reading that's missing.
+pub fn Averager.add(edit self, reading: F64) -> ignorable List<Outcome> {
+  @history.add(reading)
+
+  var outcomes = List<Outcome>()
+  while @ledger.first_position() is some(position) and @is_due(position) {
+    outcomes.push(@settle_first(position))
+  }
+
+  outcomes
+}
+
+pub fn Averager.add_all(edit self, readings: [F64]) -> ignorable List<Outcome> {
+  var outcomes = List<Outcome>()
+  for reading in readings { outcomes.append(@add(reading)) }
+  outcomes
+}
+
+// Stands in for a reading that never came, so that later ones keep their positions.
+pub fn Averager.add_missing(edit self) -> ignorable List<Outcome> { @add(F64.nan()) }
+
+// Returns the typical response to a label, or none if it has no accepted trigger.
+pub fn Averager.response(self, label: Str) -> Response? {
+  response.of(try @averages.get(label), @settings.before)
+}
+
+pub fn Averager.tally(self, label: Str) -> Tally { @ledger.tally(label) }
+
+// Every label that has had a trigger, in the order in which they were first reported.
+pub fn Averager.labels(self) -> List<Text> { @ledger.labels() }
+
+// The triggers that have no verdict yet, earliest first.
+pub fn Averager.pending(self) -> List<Trigger> { @ledger.pending() }
+
+// Whether the wait for a window at this position is over.
+fn Averager.is_due(self, position: Int) -> Bool { position < @history.end - @settings.after }
+
+fn Averager.refusal(self, position: Int) -> Reason? {
+  if position < @settings.before { return :before_start }
+  if @is_due(position) { return :too_late }
+  none
+}
+
+// Judges the earliest pending trigger, which is at this position, and averages it if it's sound.
+fn Averager.settle_first(edit self, position: Int) -> Outcome {
+  readings = @history.window(position - @settings.before, @settings.width())
+  if window.flaw(readings, @settings.max_swing) is some(reason) {
+    return Outcome { trigger: @ledger.settle_first(:rejected(reason)), verdict: :rejected(reason) }
+  }
+
+  accepted = @ledger.settle_first(:accepted)
+  edit average = @averages.get_or_insert_by(accepted.label, () => Average(readings.size))
+  average.add(window.without_level(readings, @settings.before))
+  Outcome { trigger: accepted, verdict: :accepted }
+}

@@ -8,6 +8,8 @@ pub Trigger is Ordered
 
 // Why a trigger's window was left out of the average.
 pub table Reason    | description: Str {
+  before_start      | "its window begins before the recording does"
+  too_late          | "it was reported after its window had been let go"
   duplicate         | "the same label is already pending at that position"
   missing_reading   | "a reading in its window is missing"
   reading_too_large | "a reading in its window is infinite, or too large to average"
@@ -19,3 +21,5 @@ pub type Admission = pending | rejected(Reason)
 
 // What happens to a pending trigger in the end.
 pub type Verdict = accepted | rejected(Reason)
+
+pub data Outcome { trigger: Trigger, verdict: Verdict }

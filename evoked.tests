@@ -1,0 +1,81 @@
+const short = Settings { before: 2, after: 2 }
+
+fn Averager.means(self, label: Str) -> List<F64>? {
+  (try @response(label)).points.map(point => point.mean)
+}
+
+fn Averager.add_zeros(edit self, count: Size) -> ignorable List<Outcome> {
+  @add_all(List.filled(count, 0.0))
+}
+
+fn verdicts(outcomes: [Outcome]) -> List<Verdict> { outcomes.map(outcome => outcome.verdict) }
+
+test "windows at different levels are lined up and averaged, by label" {
+  var averager = Averager(short)
+  averager.trigger("door", 2)
+  averager.trigger("valve", 7)
+  averager.trigger("door", 12)
+  averager.add_all([9.0, 11.0, 12.0, 14.0, 10.0])
+  averager.add_all([5.0, 5.0, 4.0, 3.0, 2.0])
+  averager.add_all([51.0, 49.0, 54.0, 58.0, 52.0])
+
+  expect averager.means("door") == [0.0, 0.0, 3.0, 6.0, 1.0]
+  expect averager.means("valve") == [0.0, 0.0, -1.0, -2.0, -3.0]
+  expect averager.response("deploy") is none
+  expect averager.labels() == ["door", "valve"]
+}
+
+test "a trigger is pending, and adds nothing, until its last reading" {
+  var averager = Averager(short)
+  trigger = Trigger { position: 2, label: "door" }
+  expect averager.trigger("door", 2) == :pending
+  expect averager.add_zeros(4).is_empty()
+  expect averager.pending() == [trigger] and averager.response("door") is none
+
+  expect averager.add(0.0) == [Outcome { trigger, verdict: :accepted }]
+  expect averager.pending().is_empty() and averager.tally("door").accepted == 1
+}
+
+test "a trigger needs a full set of readings before it" {
+  var averager = Averager(short)
+  expect averager.trigger("door", each(1, 0, -1, Int.min_value())) == :rejected(:before_start)
+}
+
+test "a trigger can be reported until its window's last reading is added" {
+  var averager = Averager(short)
+  averager.add_all([1.0, 1.0, 1.0, 2.0, 3.0])
+  expect averager.trigger("door", 3) == :pending
+  averager.add(4.0)
+  expect averager.means("door") == [0.0, 0.0, 1.0, 2.0, 3.0]
+  expect averager.trigger("door", 3) == :rejected(:too_late)
+}
+
+test "a trigger far in the future waits, and holds up no other" {
+  var averager = Averager(short)
+  averager.trigger("door", Int.max_value())
+  averager.trigger("door", 2)
+  expect verdicts(averager.add_zeros(20)) == [:accepted]
+  expect averager.tally("door").pending == 1
+}
+
+test "a rejected window leaves the response as it was" {
+  (bad, reason) = each((F64.nan(), Reason.missing_reading), (99.0, Reason.swing_too_large))
+  var averager = Averager(Settings { ..short, max_swing: 10.0 })
+  averager.trigger("door", 2)
+  averager.trigger("door", 7)
+  averager.add_all([0.0, 0.0, 1.0, 2.0, 3.0])
+
+  var second = [0.0, 0.0, 5.0, 5.0, 5.0]
+  second[each(0..5)] = bad
+  expect verdicts(averager.add_all(second)) == [:rejected(reason)]
+  expect averager.means("door") == [0.0, 0.0, 1.0, 2.0, 3.0]
+  expect averager.response("door")?.count == 1
+}
+
+test "a missing reading just outside a window doesn't spoil it" {
+  var averager = Averager(short)
+  averager.trigger("door", 3)
+  averager.add_missing()
+  expect verdicts(averager.add_zeros(5)) == [:accepted]
+  expect averager.position() == 6
+}

@@ -1,0 +1,25 @@
+// The last few readings, found by their position among all that were ever added.
+
+import ./settings { Length }
+
+pub type History { pub readonly capacity: Length, pub readonly end: Size, readings: Deque<F64> }
+  // However many readings have been added, only the last few are held.
+  claim @readings.size <= @capacity and @readings.size <= @end
+
+pub fn History.new(capacity: Length) -> History { History { capacity, end: 0, readings: Deque() } }
+
+// The position of the oldest reading that's held. `end` is the position that the next will have.
+pub fn History.start(self) -> Int { @end - @readings.size }
+
+pub fn History.add(edit self, reading: F64) {
+  if @readings.size == @capacity { @readings.pop_front() }
+  @readings.push_back(reading)
+  @end += 1
+}
+
+pub fn History.window(self, from: Int, width: Size) -> List<F64> {
+  require @start() <= from <= @end - width
+
+  skipped = from - @start()
+  List.filled_by(width, index => @readings[skipped + index])
+}
