@@ -34,7 +34,8 @@ pub type Averager {
 }
 
 pub fn Averager.new(settings: Settings) -> Averager {
-  Averager { settings, history: History(settings.width()), ledger: Ledger(), averages: Map() }
+  history = History(settings.width() + settings.grace)
+  Averager { settings, history, ledger: Ledger(), averages: Map() }
 }
 
 // The number of readings so far, which is also the position that the next one will have.
@@ -82,7 +83,9 @@ pub fn Averager.labels(self) -> List<Text> { @ledger.labels() }
 pub fn Averager.pending(self) -> List<Trigger> { @ledger.pending() }
 
 // Whether the wait for a window at this position is over.
-fn Averager.is_due(self, position: Int) -> Bool { position < @history.end - @settings.after }
+fn Averager.is_due(self, position: Int) -> Bool {
+  position < @history.end - @settings.after - @settings.grace
+}
 
 fn Averager.refusal(self, position: Int) -> Reason? {
   if position < @settings.before { return :before_start }

@@ -79,3 +79,12 @@ test "a missing reading just outside a window doesn't spoil it" {
   expect verdicts(averager.add_zeros(5)) == [:accepted]
   expect averager.position() == 6
 }
+
+test "grace lets a trigger be reported after its window has ended" {
+  var averager = Averager(Settings { ..short, grace: 3 })
+  averager.add_all([7.0, 1.0, 1.0, 2.0, 3.0, 4.0, 7.0, 7.0])
+  expect averager.trigger("valve", 3) == :pending
+  expect verdicts(averager.add(7.0)) == [:accepted]
+  expect averager.means("valve") == [0.0, 0.0, 1.0, 2.0, 3.0]
+  expect averager.trigger("valve", 3) == :rejected(:too_late)
+}

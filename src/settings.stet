@@ -10,6 +10,9 @@ pub data Settings {
   after: Size,
   // A window is rejected if its highest and lowest readings are further apart than this.
   max_swing: Positive? = none,
+  // How many more readings a complete window is held for, so that triggers can be reported late.
+  // Every verdict is delayed by as many.
+  grace: Size = 0,
 }
 
 // The number of readings in a window, including the trigger's own.
