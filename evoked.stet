@@ -29,13 +29,15 @@ pub type Point = response.Point
 pub type Averager {
   pub readonly settings: Settings,
   history: History,
+  // The position of the current recording's first reading.
+  recording_start: Size,
   ledger: Ledger,
   averages: Map<Text, Average>,
 }
 
 pub fn Averager.new(settings: Settings) -> Averager {
   history = History(settings.width() + settings.grace)
-  Averager { settings, history, ledger: Ledger(), averages: Map() }
+  Averager { settings, history, recording_start: 0, ledger: Ledger(), averages: Map() }
 }
 
 // The number of readings so far, which is also the position that the next one will have.
@@ -69,6 +71,16 @@ pub fn Averager.add_all(edit self, readings: [F64]) -> ignorable List<Outcome> {
 // Stands in for a reading that never came, so that later ones keep their positions.
 pub fn Averager.add_missing(edit self) -> ignorable List<Outcome> { @add(F64.nan()) }
 
+// Ends the recording, and gives every pending trigger its verdict. Any later readings are a new
+// recording, whose windows join the same averages. Positions carry on from `position()`.
+pub fn Averager.finish(edit self) -> ignorable List<Outcome> {
+  var outcomes = List<Outcome>()
+  while @ledger.first_position() is some(position) { outcomes.push(@settle_first(position)) }
+
+  @recording_start = @history.end
+  outcomes
+}
+
 // Returns the typical response to a label, or none if it has no accepted trigger.
 pub fn Averager.response(self, label: Str) -> Response? {
   response.of(try @averages.get(label), @settings.before)
@@ -88,20 +100,24 @@ fn Averager.is_due(self, position: Int) -> Bool {
 }
 
 fn Averager.refusal(self, position: Int) -> Reason? {
-  if position < @settings.before { return :before_start }
+  if position < @recording_start + @settings.before { return :before_start }
   if @is_due(position) { return :too_late }
   none
 }
 
 // Judges the earliest pending trigger, which is at this position, and averages it if it's sound.
 fn Averager.settle_first(edit self, position: Int) -> Outcome {
+  if position >= @history.end - @settings.after { return @reject_first(:after_end) }
+
   readings = @history.window(position - @settings.before, @settings.width())
-  if window.flaw(readings, @settings.max_swing) is some(reason) {
-    return Outcome { trigger: @ledger.settle_first(:rejected(reason)), verdict: :rejected(reason) }
-  }
+  if window.flaw(readings, @settings.max_swing) is some(reason) { return @reject_first(reason) }
 
   accepted = @ledger.settle_first(:accepted)
   edit average = @averages.get_or_insert_by(accepted.label, () => Average(readings.size))
   average.add(window.without_level(readings, @settings.before))
   Outcome { trigger: accepted, verdict: :accepted }
+}
+
+fn Averager.reject_first(edit self, reason: Reason) -> Outcome {
+  Outcome { trigger: @ledger.settle_first(:rejected(reason)), verdict: :rejected(reason) }
 }

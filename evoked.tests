@@ -88,3 +88,25 @@ test "grace lets a trigger be reported after its window has ended" {
   expect averager.means("valve") == [0.0, 0.0, 1.0, 2.0, 3.0]
   expect averager.trigger("valve", 3) == :rejected(:too_late)
 }
+
+test "finishing accepts a window that's complete, and rejects those that aren't" {
+  var averager = Averager(Settings { ..short, grace: 100 })
+  for position in [2, 7, Int.max_value()] { averager.trigger("door", position) }
+  expect averager.add_zeros(9).is_empty()
+  expect verdicts(averager.finish()) == [:accepted, :rejected(:after_end), :rejected(:after_end)]
+  expect averager.pending().is_empty() and averager.finish().is_empty()
+}
+
+test "a second recording joins the average, but no window spans the two" {
+  var averager = Averager(Settings { ..short, grace: 100 })
+  averager.trigger("door", 2)
+  averager.add_all([0.0, 0.0, 1.0, 1.0, 1.0])
+  averager.finish()
+  expect averager.trigger("door", 2) == :rejected(:before_start)
+
+  averager.trigger("door", averager.position() + 2)
+  averager.add_all([0.0, 0.0, 3.0, 3.0, 3.0])
+  averager.finish()
+  expect averager.means("door") == [0.0, 0.0, 2.0, 2.0, 2.0]
+  expect averager.trigger("door", averager.position() + 1) == :rejected(:before_start)
+}

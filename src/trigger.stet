@@ -11,6 +11,7 @@ pub table Reason    | description: Str {
   before_start      | "its window begins before the recording does"
   too_late          | "it was reported after its window had been let go"
   duplicate         | "the same label is already pending at that position"
+  after_end         | "the recording ended before its window did"
   missing_reading   | "a reading in its window is missing"
   reading_too_large | "a reading in its window is infinite, or too large to average"
   swing_too_large   | "its window swings by more than max_swing"
