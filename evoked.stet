@@ -78,6 +78,7 @@ pub fn Averager.finish(edit self) -> ignorable List<Outcome> {
   while @ledger.first_position() is some(position) { outcomes.push(@settle_first(position)) }
 
   @recording_start = @history.end
+  @ledger.forget_closed()
   outcomes
 }
 
@@ -105,12 +106,19 @@ fn Averager.refusal(self, position: Int) -> Reason? {
   none
 }
 
+// Whether another event affects the window of the earliest pending trigger, at this position.
+fn Averager.is_overlapped(self, position: Int) -> Bool {
+  window_start = position - @settings.before
+  @ledger.first_has_neighbor(window_start - @settings.after, position + @settings.after)
+}
+
 // Judges the earliest pending trigger, which is at this position, and averages it if it's sound.
 fn Averager.settle_first(edit self, position: Int) -> Outcome {
   if position >= @history.end - @settings.after { return @reject_first(:after_end) }
 
   readings = @history.window(position - @settings.before, @settings.width())
   if window.flaw(readings, @settings.max_swing) is some(reason) { return @reject_first(reason) }
+  if not @settings.allows_overlap and @is_overlapped(position) { return @reject_first(:overlapped) }
 
   accepted = @ledger.settle_first(:accepted)
   edit average = @averages.get_or_insert_by(accepted.label, () => Average(readings.size))

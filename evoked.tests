@@ -110,3 +110,50 @@ test "a second recording joins the average, but no window spans the two" {
   expect averager.means("door") == [0.0, 0.0, 2.0, 2.0, 2.0]
   expect averager.trigger("door", averager.position() + 1) == :rejected(:before_start)
 }
+
+test "a window is rejected if another event's response reaches into it" {
+  overlapped = Verdict.rejected(:overlapped)
+  (gap, first, second) = each(
+    (0, overlapped, overlapped),
+    (2, overlapped, overlapped),
+    // The first response is still going in the second's baseline.
+    (3, Verdict.accepted, overlapped),
+    (4, Verdict.accepted, overlapped),
+    (5, Verdict.accepted, Verdict.accepted),
+  )
+
+  var averager = Averager(short)
+  averager.trigger("valve", 2 + gap)
+  averager.trigger("door", 2)
+  expect verdicts(averager.add_zeros(10)) == [first, second]
+}
+
+test "overlapping windows are each averaged whole, if that's allowed" {
+  var averager = Averager(Settings { ..short, allows_overlap: true })
+  averager.trigger("door", 2)
+  averager.trigger("door", 3)
+  averager.add_all([0.0, 0.0, 4.0, 8.0, 4.0, 0.0])
+  expect averager.means("door") == [-1.0, 1.0, 5.0, 5.0, 1.0]
+}
+
+test "an event whose own window was refused still disturbs the next" {
+  var averager = Averager(short)
+  expect averager.trigger("valve", 1) == :rejected(:before_start)
+  averager.trigger("door", 5)
+  expect verdicts(averager.add_zeros(8)) == [:rejected(:overlapped)]
+}
+
+test "an event that's reported within the grace period still disturbs an earlier window" {
+  var averager = Averager(Settings { ..short, grace: 3 })
+  averager.trigger("door", 2)
+  averager.add_zeros(7)
+  averager.trigger("valve", 4)
+  expect verdicts(averager.add(0.0)) == [:rejected(:overlapped)]
+}
+
+test "a trigger that's reported twice is averaged once, and doesn't disturb itself" {
+  var averager = Averager(short)
+  averager.trigger("door", 2)
+  expect averager.trigger("door", 2) == :rejected(:duplicate)
+  expect verdicts(averager.add_zeros(5)) == [:accepted]
+}

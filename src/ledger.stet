@@ -4,12 +4,21 @@ import sorted { SortedMap }
 import ./tally { Tally }
 import ./trigger { Admission, Reason, Trigger, Verdict }
 
-pub type Ledger { queue: SortedMap<Trigger, ()>, tallies: Map<Text, Tally> }
+pub type Ledger {
+  queue: SortedMap<Trigger, ()>,
+  tallies: Map<Text, Tally>,
+  // The latest position of a trigger that was refused or settled. Those all come at or before the
+  // pending ones, so this is all that needs to be remembered of them to notice an overlap.
+  latest_closed: Int? = none,
+}
 
 pub fn Ledger.new() -> Ledger { Ledger { queue: SortedMap.new(), tallies: Map() } }
 
 // Counts a new trigger, and queues it unless there's a reason to refuse it.
 pub fn Ledger.admit(edit self, trigger: Trigger, refusal: Reason?) -> Admission {
+  // An event disturbs its neighbors even if its own window can't be used.
+  if refusal is not none { @note_closed(trigger.position) }
+
   admission: Admission = match refusal {
     some(reason) => :rejected(reason)
     // The same window twice is no more evidence than once, but would shrink the standard error.
@@ -28,7 +37,21 @@ pub fn Ledger.settle_first(edit self, verdict: Verdict) -> Trigger {
   entry = @queue.pop_first() else panic("no trigger is pending")
   edit tally = @tallies.get(entry.key.label) else panic("a pending trigger wasn't counted")
   tally.settle(verdict)
+  @note_closed(entry.key.position)
   entry.key
+}
+
+// Whether any trigger but the earliest pending one is in low..=high, a range around that one.
+pub fn Ledger.first_has_neighbor(self, low: Int, high: Int) -> Bool {
+  if @latest_closed is some(previous) and previous >= low { return true }
+  @queue.iter().get(1) is some(next) and next.key.position <= high
+}
+
+// Keeps the triggers that have a verdict from being the neighbors of later ones.
+pub fn Ledger.forget_closed(edit self) { @latest_closed = none }
+
+fn Ledger.note_closed(edit self, position: Int) {
+  @latest_closed = max(position, @latest_closed else position)
 }
 
 pub fn Ledger.pending(self) -> List<Trigger> { @queue.keys() }

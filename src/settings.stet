@@ -10,6 +10,9 @@ pub data Settings {
   after: Size,
   // A window is rejected if its highest and lowest readings are further apart than this.
   max_swing: Positive? = none,
+  // An event is taken to affect its own reading and the next `after`. Unless this is true, a window
+  // is rejected if any other event, of any label, affects one of its readings.
+  allows_overlap: Bool = false,
   // How many more readings a complete window is held for, so that triggers can be reported late.
   // Every verdict is delayed by as many.
   grace: Size = 0,

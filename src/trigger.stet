@@ -15,6 +15,7 @@ pub table Reason    | description: Str {
   missing_reading   | "a reading in its window is missing"
   reading_too_large | "a reading in its window is infinite, or too large to average"
   swing_too_large   | "its window swings by more than max_swing"
+  overlapped        | "another event's response reaches into its window"
 }
 
 // What happens to a trigger as it's reported.
