@@ -25,6 +25,8 @@ pub type Outcome = trigger.Outcome
 pub type Tally = tally.Tally
 pub type Response = response.Response
 pub type Point = response.Point
+pub type Peak = response.Peak
+pub type Margin = response.Margin
 
 pub type Averager {
   pub readonly settings: Settings,

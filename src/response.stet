@@ -13,6 +13,22 @@ pub data Point {
   standard_error: F64?,
 }
 
+// A number of standard errors.
+pub type Margin = F64 where it >= 0.0
+
+// Whether the mean is further from the level than this many standard errors.
+pub fn Point.stands_out(self, margin: Margin) -> Bool {
+  @standard_error is some(error) and @mean.abs() > margin * error
+}
+
+pub data Peak {
+  // The mean at the peak, which is negative for a dip.
+  height: F64,
+  standard_error: F64,
+  // The number of readings from the trigger to the peak.
+  delay: Size,
+}
+
 pub type Response {
   // The number of windows behind every point.
   pub readonly count: Size,
@@ -35,3 +51,24 @@ pub fn of(average: Average, before: Size) -> Response {
 
 // Returns the point at an offset, or none if that's outside the window.
 pub fn Response.at(self, offset: Int) -> Point? { @points.get(try offset.checked_add(@before)) }
+
+// Finds where the mean is furthest from the level, from the trigger on, and takes the earliest of a
+// tie. Returns none unless that point stands out by the margin, which takes at least two windows.
+pub fn Response.peak(self, margin: Margin) -> Peak? {
+  aftermath = @points[@before..]
+  delay = furthest_from_level(aftermath)
+  top = aftermath[delay]
+  if not top.stands_out(margin) { return none }
+  Peak { height: top.mean, standard_error: try top.standard_error, delay }
+}
+
+fn furthest_from_level(points: [Point]) -> Size {
+  require points.size > 0
+
+  var furthest = 0
+  for index, point in points {
+    if point.mean.abs() > points[furthest].mean.abs() { furthest = index }
+  }
+
+  furthest
+}

@@ -21,3 +21,43 @@ test "the standard error is the spread over the root of the count" {
     and spread.is_near(2.0, 1e-15)
     and error.is_near(1.0, 1e-15)
 }
+
+// A response with these means from the trigger on, each with a standard error of exactly `error`.
+fn response_with(means: [F64], error: F64, baseline: F64 = 0.0) -> Response {
+  all = [baseline] + means
+  points = List.filled_by(all.size, index => {
+    Point { offset: index - 1, mean: all[index], spread: 2.0 * error, standard_error: error }
+  })
+
+  Response { count: 4, points, before: 1 }
+}
+
+test "the peak is the furthest point from the level, up or down" {
+  sign = each(1.0, -1.0)
+  peak = response_with([1.0, -6.0, 8.0, 3.0].map(mean => sign * mean), 0.5).peak(3.0)
+  expect peak?.height == sign * 8.0 and peak?.delay == 2 and peak?.standard_error == 0.5
+}
+
+test "the earliest of equal peaks is taken, even at the trigger itself" {
+  expect response_with([5.0, -5.0, 5.0], 1.0).peak(3.0)?.delay == 0
+}
+
+test "nothing before the trigger is a peak" {
+  expect response_with([0.0, 4.0], 1.0, baseline: 99.0).peak(3.0)?.height == 4.0
+}
+
+test "a peak has to be beyond the margin" {
+  response = response_with([0.0, 6.0], 2.0)
+  expect response.peak(2.99) is not none
+  expect response.peak(each(3.0, 3.01, F64.infinity())) is none
+}
+
+test "one window has no peak, and nor has a flat line" {
+  expect response_to([[0.0, 1000.0]]).peak(0.0) is none
+  expect response_to([[0.0, 0.0], [0.0, 0.0]]).peak(0.0) is none
+}
+
+test "a small steady bump isn't passed off as the peak when a larger one is uncertain" {
+  response = response_to([[0.0, 1.0, 50.0], [0.0, 1.0, -10.0]])
+  expect response.peak(3.0) is none
+}
