@@ -27,6 +27,7 @@ pub type Response = response.Response
 pub type Point = response.Point
 pub type Peak = response.Peak
 pub type Margin = response.Margin
+pub type Share = response.Share
 
 pub type Averager {
   pub readonly settings: Settings,

@@ -16,6 +16,9 @@ pub data Point {
 // A number of standard errors.
 pub type Margin = F64 where it >= 0.0
 
+// A part of a peak's height.
+pub type Share = F64 where 0.0 <= it < 1.0
+
 // Whether the mean is further from the level than this many standard errors.
 pub fn Point.stands_out(self, margin: Margin) -> Bool {
   @standard_error is some(error) and @mean.abs() > margin * error
@@ -27,6 +30,9 @@ pub data Peak {
   standard_error: F64,
   // The number of readings from the trigger to the peak.
   delay: Size,
+  // The number of readings from the peak until the response is over, or none if the window ends
+  // first.
+  recovery: Size?,
 }
 
 pub type Response {
@@ -54,12 +60,15 @@ pub fn Response.at(self, offset: Int) -> Point? { @points.get(try offset.checked
 
 // Finds where the mean is furthest from the level, from the trigger on, and takes the earliest of a
 // tie. Returns none unless that point stands out by the margin, which takes at least two windows.
-pub fn Response.peak(self, margin: Margin) -> Peak? {
+// The response is over once the mean is back within `recovered_within` of the peak's height.
+pub fn Response.peak(self, margin: Margin, recovered_within: Share = 0.1) -> Peak? {
   aftermath = @points[@before..]
   delay = furthest_from_level(aftermath)
   top = aftermath[delay]
   if not top.stands_out(margin) { return none }
-  Peak { height: top.mean, standard_error: try top.standard_error, delay }
+
+  recovery = recovery_time(aftermath[delay..], recovered_within * top.mean.abs(), margin)
+  Peak { height: top.mean, standard_error: try top.standard_error, delay, recovery }
 }
 
 fn furthest_from_level(points: [Point]) -> Size {
@@ -71,4 +80,21 @@ fn furthest_from_level(points: [Point]) -> Size {
   }
 
   furthest
+}
+
+// Takes the points from the peak on, and finds the first later one that's within `band` of the
+// level for good. Only a point that stands out counts as leaving the band again, so that a response
+// which rings isn't over at its first crossing, but noise doesn't prolong one.
+fn recovery_time(points: [Point], band: F64, margin: Margin) -> Size? {
+  var recovery: Size? = none
+  for index in 1..points.size {
+    point = points[index]
+    if point.mean.abs() <= band {
+      if recovery is none { recovery = index }
+    } else if point.stands_out(margin) {
+      recovery = none
+    }
+  }
+
+  recovery
 }

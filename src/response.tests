@@ -61,3 +61,29 @@ test "a small steady bump isn't passed off as the peak when a larger one is unce
   response = response_to([[0.0, 1.0, 50.0], [0.0, 1.0, -10.0]])
   expect response.peak(3.0) is none
 }
+
+fn Response.recovery(self, recovered_within: Share = 0.1) -> Size? {
+  (@peak(3.0, recovered_within) else panic("there's no peak")).recovery
+}
+
+test "recovery runs from the peak until the mean is back within a share of it" {
+  sign = each(1.0, -1.0)
+  response = response_with([0.0, 10.0, 6.0, 5.0, 2.0, 1.0, 0.0].map(mean => sign * mean), 0.1)
+  expect response.recovery() == 4
+  expect response.recovery(0.5) == 2
+  expect response.recovery(0.0) == 5
+}
+
+test "a response that outlasts the window has no recovery time" {
+  expect response_with([0.0, 10.0, 9.0, 9.0], 0.1).recovery() is none
+  expect response_with([0.0, 0.0, 10.0], 0.1).recovery() is none
+  expect response_with([10.0, 0.0, 8.0], 0.1).recovery() is none
+}
+
+test "a response that rings isn't over when it first crosses the level" {
+  expect response_with([10.0, 0.0, -6.0, 0.0, 3.0, 0.5, 0.0], 0.1).recovery() == 5
+}
+
+test "noise that doesn't stand out doesn't prolong a response" {
+  expect response_with([10.0, 2.0, 0.5, 2.0, -2.5, 0.0], 1.0).recovery() == 2
+}
