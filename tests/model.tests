@@ -1,0 +1,174 @@
+// Compares the package with a model that keeps every reading and trigger, and calls none of its
+// code.
+
+import evoked { Admission, Averager, Outcome, Reason, Settings, Trigger, Verdict }
+import random
+
+type Step = read(F64) | report(Trigger) | finish
+
+// A trigger's verdict is none while it's pending.
+data Report { trigger: Trigger, recording: Int, verdict: Verdict? }
+
+data Model {
+  settings: Settings,
+  readings: List<F64> = [],
+  reports: List<Report> = [],
+  // Where each recording began.
+  starts: List<Int> = [0],
+}
+
+fn Model.has_waited_for(self, trigger: Trigger) -> Bool {
+  trigger.position + @settings.after + @settings.grace < @readings.size
+}
+
+fn Model.report(edit self, trigger: Trigger) -> Admission {
+  refusal: Reason? = if @starts.any(start => trigger.position - @settings.before < start) {
+    :before_start
+  } else if @has_waited_for(trigger) {
+    :too_late
+  } else if @reports.any(other => other.trigger == trigger and other.verdict is none) {
+    :duplicate
+  } else {
+    none
+  }
+
+  verdict = refusal.map(reason => Verdict.rejected(reason))
+  @reports.push(Report { trigger, recording: @starts.size, verdict })
+  if refusal is some(reason) { :rejected(reason) } else { :pending }
+}
+
+fn Model.judge(self, trigger: Trigger) -> Verdict {
+  (first, last) = (trigger.position - @settings.before, trigger.position + @settings.after)
+  if last >= @readings.size { return :rejected(:after_end) }
+
+  window = @readings[first..=last]
+  if window.any(reading => reading.is_nan()) { return :rejected(:missing_reading) }
+  if window.any(reading => not reading.is_finite()) { return :rejected(:reading_too_large) }
+  if @settings.max_swing is some(limit) and window.any(a => window.any(b => a - b > limit)) {
+    return :rejected(:swing_too_large)
+  }
+
+  for other in @reports {
+    if @settings.allows_overlap or other.trigger == trigger { continue }
+    if other.recording != @starts.size { continue }
+    for affected in other.trigger.position..=other.trigger.position + @settings.after {
+      if first <= affected <= last { return :rejected(:overlapped) }
+    }
+  }
+
+  :accepted
+}
+
+fn Model.settle(edit self, is_finishing: Bool) -> List<Outcome> {
+  var outcomes = List<Outcome>()
+  for index in 0..@reports.size {
+    trigger = @reports[index].trigger
+    if @reports[index].verdict is none and (is_finishing or @has_waited_for(trigger)) {
+      verdict = @judge(trigger)
+      @reports[index].verdict = verdict
+      outcomes.push(Outcome { trigger, verdict })
+    }
+  }
+
+  if is_finishing { @starts.push(@readings.size) }
+  outcomes.sorted_by(outcome => (outcome.trigger.position, outcome.trigger.label[..]))
+}
+
+fn mean_of(values: [F64]) -> F64 { values.sum() / F64(values.size) }
+
+fn expect_same_counts(averager: Averager, model: Model, label: Str) {
+  reports = model.reports.filter(report => report.trigger.label == label)
+  tally = averager.tally(label)
+  expect tally.triggers == reports.size
+  expect tally.accepted == reports.count(report => report.verdict is some(:accepted))
+  expect tally.pending == reports.count(report => report.verdict is none)
+  expect tally.pending == averager.pending().count(trigger => trigger.label == label)
+  expect tally.rejected == reports.count(report => report.verdict is some(:rejected(_)))
+  for reason in Reason.all {
+    expect tally.rejected_for(reason) == reports.count(it => it.verdict == :rejected(reason))
+  }
+}
+
+fn expect_same_response(averager: Averager, model: Model, label: Str) {
+  Settings { before, after, .. } = model.settings
+  accepted = model.reports.filter(it => it.trigger.label == label and it.verdict == :accepted)
+  expect (averager.response(label) is none) == accepted.is_empty()
+  response = averager.response(label) else return
+  expect response.count == accepted.size and response.points.size == before + 1 + after
+
+  for index, point in response.points {
+    expect point.offset == index - before
+    values = accepted.map(report => {
+      position = report.trigger.position
+      model.readings[position + point.offset] - mean_of(model.readings[position - before..position])
+    })
+
+    mean = mean_of(values)
+    expect point.mean.is_near(mean, 1e-9)
+    if values.size == 1 {
+      expect point.spread is none and point.standard_error is none
+      continue
+    }
+
+    variance = values.sum(value => (value - mean) * (value - mean)) / F64(values.size - 1)
+    expect point.spread is some(spread) and spread.is_near(variance.sqrt(), 1e-9)
+    expect point.standard_error is some(error)
+      and error.is_near((variance / F64(values.size)).sqrt(), 1e-9)
+  }
+}
+
+const labels: List<Text> = ["door", "valve"]
+
+// Most steps are ordinary readings, so that plenty of windows are accepted.
+fn random_step(edit rng: random.Rng, position: Int) -> Step {
+  match rng.below(100) {
+    0 => :finish
+    1 => :read(F64.nan())
+    2 => :read(if rng.chance(0.5) { F64.infinity() } else { 1000.0 })
+    3..=20 =>
+      :report(Trigger { position: position + rng.between(-6, 6), label: labels[rng.below(2)] })
+    else => :read(F64(rng.below(12)))
+  }
+}
+
+fn compare_run(settings: Settings, seed: Int) -> Averager {
+  var averager = Averager(settings), model = Model { settings }, rng = random.new(seed)
+  for _ in 0..300 {
+    match random_step(edit rng, model.readings.size) {
+      :read(reading) => {
+        model.readings.push(reading)
+        expect averager.add(reading) == model.settle(false)
+      }
+      :report(trigger) => {
+        expect averager.trigger(trigger.label, trigger.position) == model.report(trigger)
+      }
+      :finish => expect averager.finish() == model.settle(true)
+    }
+
+    for label in labels { expect_same_counts(averager, model, label) }
+  }
+
+  for label in labels { expect_same_response(averager, model, label) }
+  averager
+}
+
+type Few = Int where 0 <= it <= 4
+
+test "every verdict, count and response agrees with the model" (
+  before: Few,
+  after: Few,
+  grace: Few,
+  allows_overlap: Bool,
+  limits_swing: Bool,
+  seed: Int,
+) {
+  max_swing: evoked.Positive? = if limits_swing { 10.0 } else { none }
+  _ = compare_run(Settings { before: before + 1, after, grace, allows_overlap, max_swing }, seed)
+}
+
+test "the model's runs reach every reason, and average many windows" {
+  settings = Settings { before: 2, after: 1, grace: 1, max_swing: 10.0 }
+  tallies = List.filled_by(20, seed => compare_run(settings, seed).tally("door"))
+  expect tallies.any(tally => tally.accepted >= 5)
+  for reason in Reason.all { expect tallies.any(tally => tally.rejected_for(reason) > 0) }
+}
