@@ -37,6 +37,10 @@ pub type Averager {
   ledger: Ledger,
   averages: Map<Text, Average>,
 }
+  // A label's average is made of exactly as many windows as it has accepted triggers.
+  claim every label: Text {
+    (@averages.get(label)?.count else 0) == @ledger.tally(label).accepted
+  }
 
 pub fn Averager.new(settings: Settings) -> Averager {
   history = History(settings.width() + settings.grace)
@@ -49,16 +53,25 @@ pub fn Averager.position(self) -> Size { @history.end }
 // Reports an event at the position of a past or future reading. If the trigger is pending, its
 // outcome will be returned by the call that adds the last reading that it's waiting for.
 pub fn Averager.trigger(edit self, label: Str, position: Int) -> ignorable Admission {
+  claim every counted: Text {
+    @tally(counted).triggers
+      == (old self).tally(counted).triggers + if counted == label { 1 } else { 0 }
+  }
+
   @ledger.admit(Trigger { position, label }, @refusal(position))
 }
 
 // Adds the next reading, and returns the outcomes of the triggers that were waiting for it. A NaN
 // stands for a reading that's missing.
 pub fn Averager.add(edit self, reading: F64) -> ignorable List<Outcome> {
+  claim has_same_triggers(self, old self)
+
   @history.add(reading)
 
   var outcomes = List<Outcome>()
   while @ledger.first_position() is some(position) and @is_due(position) {
+    invariant has_same_triggers(self, old self)
+
     outcomes.push(@settle_first(position))
   }
 
@@ -66,8 +79,15 @@ pub fn Averager.add(edit self, reading: F64) -> ignorable List<Outcome> {
 }
 
 pub fn Averager.add_all(edit self, readings: [F64]) -> ignorable List<Outcome> {
+  claim has_same_triggers(self, old self)
+
   var outcomes = List<Outcome>()
-  for reading in readings { outcomes.append(@add(reading)) }
+  for reading in readings {
+    invariant has_same_triggers(self, old self)
+
+    outcomes.append(@add(reading))
+  }
+
   outcomes
 }
 
@@ -77,8 +97,15 @@ pub fn Averager.add_missing(edit self) -> ignorable List<Outcome> { @add(F64.nan
 // Ends the recording, and gives every pending trigger its verdict. Any later readings are a new
 // recording, whose windows join the same averages. Positions carry on from `position()`.
 pub fn Averager.finish(edit self) -> ignorable List<Outcome> {
+  claim has_same_triggers(self, old self)
+  claim every label: Text { @tally(label).pending == 0 }
+
   var outcomes = List<Outcome>()
-  while @ledger.first_position() is some(position) { outcomes.push(@settle_first(position)) }
+  while @ledger.first_position() is some(position) {
+    invariant has_same_triggers(self, old self)
+
+    outcomes.push(@settle_first(position))
+  }
 
   @recording_start = @history.end
   @ledger.forget_closed()
@@ -117,6 +144,8 @@ fn Averager.is_overlapped(self, position: Int) -> Bool {
 
 // Judges the earliest pending trigger, which is at this position, and averages it if it's sound.
 fn Averager.settle_first(edit self, position: Int) -> Outcome {
+  claim has_same_triggers(self, old self)
+
   if position >= @history.end - @settings.after { return @reject_first(:after_end) }
 
   readings = @history.window(position - @settings.before, @settings.width())
@@ -131,4 +160,9 @@ fn Averager.settle_first(edit self, position: Int) -> Outcome {
 
 fn Averager.reject_first(edit self, reason: Reason) -> Outcome {
   Outcome { trigger: @ledger.settle_first(:rejected(reason)), verdict: :rejected(reason) }
+}
+
+// No label has gained or lost a trigger.
+spec fn has_same_triggers(now: Averager, before: Averager) -> Bool {
+  every label: Text { now.tally(label).triggers == before.tally(label).triggers }
 }

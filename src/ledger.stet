@@ -1,6 +1,6 @@
 // Keeps the triggers that are waiting for a verdict, and a tally of all the triggers by label.
 
-import sorted { SortedMap }
+import sorted { Entry, SortedMap }
 import ./tally { Tally }
 import ./trigger { Admission, Reason, Trigger, Verdict }
 
@@ -11,11 +11,26 @@ pub type Ledger {
   // pending ones, so this is all that needs to be remembered of them to notice an overlap.
   latest_closed: Int? = none,
 }
+  claim @queue.is_valid()
+
+  // A label's pending count is the number of its triggers that really are waiting.
+  claim every label: Text {
+    (@tallies.get(label)?.pending else 0) == count_for(@queue.entries(), label)
+  }
 
 pub fn Ledger.new() -> Ledger { Ledger { queue: SortedMap.new(), tallies: Map() } }
 
 // Counts a new trigger, and queues it unless there's a reason to refuse it.
 pub fn Ledger.admit(edit self, trigger: Trigger, refusal: Reason?) -> Admission {
+  // The trigger is counted once, under its own label and in the state that's returned.
+  spec before = (old self).tally(trigger.label)
+  claim @tally(trigger.label).triggers == before.triggers + 1
+  claim @tally(trigger.label).accepted == before.accepted
+  claim @tally(trigger.label).pending == before.pending + if result is :pending { 1 } else { 0 }
+  claim every other: Text {
+    other == trigger.label or identical(@tally(other), (old self).tally(other))
+  }
+
   // An event disturbs its neighbors even if its own window can't be used.
   if refusal is not none { @note_closed(trigger.position) }
 
@@ -34,6 +49,16 @@ pub fn Ledger.first_position(self) -> Int? { (try @queue.first()).key.position }
 
 // Gives the earliest pending trigger its verdict, and returns that trigger.
 pub fn Ledger.settle_first(edit self, verdict: Verdict) -> Trigger {
+  // One trigger moves from pending to its verdict, and no other count changes.
+  claim (old self).first_position() == result.position
+  claim @tally(result.label).triggers == (old self).tally(result.label).triggers
+  claim @tally(result.label).pending == (old self).tally(result.label).pending - 1
+  claim @tally(result.label).accepted
+    == (old self).tally(result.label).accepted + if verdict is :accepted { 1 } else { 0 }
+  claim every other: Text {
+    other == result.label or identical(@tally(other), (old self).tally(other))
+  }
+
   entry = @queue.pop_first() else panic("no trigger is pending")
   edit tally = @tallies.get(entry.key.label) else panic("a pending trigger wasn't counted")
   tally.settle(verdict)
@@ -57,3 +82,7 @@ fn Ledger.note_closed(edit self, position: Int) {
 pub fn Ledger.pending(self) -> List<Trigger> { @queue.keys() }
 pub fn Ledger.labels(self) -> List<Text> { @tallies.keys() }
 pub fn Ledger.tally(self, label: Str) -> Tally { @tallies.get(label) else Tally() }
+
+spec fn count_for(entries: [Entry<Trigger, ()>], label: Str) -> Int {
+  entries.count(entry => entry.key.label == label)
+}

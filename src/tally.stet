@@ -7,7 +7,7 @@ pub type Tally {
   pub readonly accepted: Size = 0,
   pub readonly pending: Size = 0,
   pub readonly rejected: Size = 0,
-  reasons: Map<Reason, Int> = Map(),
+  reasons: Map<Reason, Size> = Map(),
 }
   // Every trigger is in exactly one of the three states, and every rejection has one reason.
   claim @triggers == @accepted + @pending + @rejected
@@ -26,7 +26,7 @@ internal fn Tally.admit(edit self, admission: Admission) {
     :pending => @pending += 1
     :rejected(reason) => {
       @rejected += 1
-      @reasons.increment(reason)
+      @reasons.get_or_insert(reason, 0) += 1
     }
   }
 }
@@ -39,7 +39,7 @@ internal fn Tally.settle(edit self, verdict: Verdict) {
     :accepted => @accepted += 1
     :rejected(reason) => {
       @rejected += 1
-      @reasons.increment(reason)
+      @reasons.get_or_insert(reason, 0) += 1
     }
   }
 }
