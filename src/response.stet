@@ -62,6 +62,27 @@ pub fn Response.at(self, offset: Int) -> Point? { @points.get(try offset.checked
 // tie. Returns none unless that point stands out by the margin, which takes at least two windows.
 // The response is over once the mean is back within `recovered_within` of the peak's height.
 pub fn Response.peak(self, margin: Margin, recovered_within: Share = 0.1) -> Peak? {
+  // A peak is one of the response's own points, and it's beyond the margin.
+  claim if result is some(peak) {
+    @before + peak.delay < @points.size
+      and identical(peak.height, @points[@before + peak.delay].mean)
+      and identical(some(peak.standard_error), @points[@before + peak.delay].standard_error)
+      and peak.height.abs() > margin * peak.standard_error
+  }
+
+  // Nothing from the trigger on is further from the level.
+  claim if result is some(peak) {
+    every point in @points[@before..] { not (point.mean.abs() > peak.height.abs()) }
+  }
+
+  // It's withheld only if a point that's as far out as any falls short of the margin.
+  claim if result is none {
+    any top in @points[@before..] {
+      not top.stands_out(margin)
+        and every point in @points[@before..] { not (point.mean.abs() > top.mean.abs()) }
+    }
+  }
+
   aftermath = @points[@before..]
   delay = furthest_from_level(aftermath)
   top = aftermath[delay]
@@ -74,8 +95,14 @@ pub fn Response.peak(self, margin: Margin, recovered_within: Share = 0.1) -> Pea
 fn furthest_from_level(points: [Point]) -> Size {
   require points.size > 0
 
+  claim result < points.size
+  claim every point in points { not (point.mean.abs() > points[result].mean.abs()) }
+
   var furthest = 0
   for index, point in points {
+    invariant 0 <= furthest < points.size
+    invariant every seen in points[..index] { not (seen.mean.abs() > points[furthest].mean.abs()) }
+
     if point.mean.abs() > points[furthest].mean.abs() { furthest = index }
   }
 
