@@ -146,6 +146,21 @@ fn Averager.is_overlapped(self, position: Int) -> Bool {
 fn Averager.settle_first(edit self, position: Int) -> Outcome {
   claim has_same_triggers(self, old self)
 
+  // A window only ever changes its own label's average, and only if it's accepted.
+  claim if result.verdict is not :accepted { identical(@averages, old @averages) }
+  claim every other: Text {
+    other == result.trigger.label or identical(@averages.get(other), (old @averages).get(other))
+  }
+
+  // An accepted window is all there.
+  spec from = position - (old @settings).before
+  spec to = position + (old @settings).after + 1
+  claim if result.verdict is :accepted {
+    @history.start() <= from
+      and to <= @history.end
+      and every reading in @history.held(from, to) { reading.is_finite() }
+  }
+
   if position >= @history.end - @settings.after { return @reject_first(:after_end) }
 
   readings = @history.window(position - @settings.before, @settings.width())

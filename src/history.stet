@@ -12,6 +12,10 @@ pub fn History.new(capacity: Length) -> History { History { capacity, end: 0, re
 pub fn History.start(self) -> Int { @end - @readings.size }
 
 pub fn History.add(edit self, reading: F64) {
+  // The new reading is held, and so is every old one that there's room for, each at its position.
+  claim @end == old @end + 1 and @start() == max((old self).start(), @end - @capacity)
+  claim identical(@held(@start(), @end), (old self).held(@start(), old @end) + [reading])
+
   if @readings.size == @capacity { @readings.pop_front() }
   @readings.push_back(reading)
   @end += 1
@@ -20,6 +24,15 @@ pub fn History.add(edit self, reading: F64) {
 pub fn History.window(self, from: Int, width: Size) -> List<F64> {
   require @start() <= from <= @end - width
 
+  claim identical(result[..], @held(from, from + width))
+
   skipped = from - @start()
   List.filled_by(width, index => @readings[skipped + index])
+}
+
+// The readings at the positions from..to.
+pub spec fn History.held(self, from: Int, to: Int) -> [F64] {
+  require @start() <= from <= to <= @end
+
+  @readings.items()[from - @start()..to - @start()]
 }

@@ -8,6 +8,10 @@ pub const largest_reading = 1e290
 
 // Returns what's wrong with a window's readings, if anything. A missing reading is a NaN.
 pub fn flaw(readings: [F64], max_swing: Positive?) -> Reason? {
+  claim if result is none {
+    every reading in readings { reading.is_finite() }
+  }
+
   if readings.any(reading => reading.is_nan()) { return :missing_reading }
   if readings.any(reading => reading.abs() > largest_reading) { return :reading_too_large }
   if max_swing is some(limit) and swing(readings) > limit { return :swing_too_large }
