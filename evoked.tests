@@ -157,3 +157,27 @@ test "a trigger that's reported twice is averaged once, and doesn't disturb itse
   expect averager.trigger("door", 2) == :rejected(:duplicate)
   expect verdicts(averager.add_zeros(5)) == [:accepted]
 }
+
+test "the largest usable readings give a finite response" {
+  top = window.largest_reading
+  var averager = Averager(short)
+  for round in 0..50 {
+    sign = if round % 2 == 0 { 1.0 } else { -1.0 }
+    averager.trigger("door", averager.position() + 2)
+    expect verdicts(averager.add_all([top, top, -top, top, -top].map(it => sign * it)))
+      == [:accepted]
+  }
+
+  response = averager.response("door") else panic("no window was accepted")
+  for point in response.points {
+    expect point.mean.is_finite() and point.spread is some(spread) and spread.is_finite()
+  }
+}
+
+test "the longest settings are usable, since history is only allocated as it fills" {
+  longest = 1 << 56
+  var averager = Averager(Settings { before: longest, after: longest, grace: longest })
+  expect averager.trigger("door", each(longest, Int.max_value())) == :pending
+  averager.add_zeros(10)
+  expect verdicts(averager.finish()) == [:rejected(:after_end)]
+}

@@ -1,12 +1,15 @@
 // The last few readings, found by their position among all that were ever added.
 
-import ./settings { Length }
+// The sum of three lengths, so it may not fit in a Size.
+pub type Capacity = Int where it >= 1
 
-pub type History { pub readonly capacity: Length, pub readonly end: Size, readings: Deque<F64> }
+pub type History { pub readonly capacity: Capacity, pub readonly end: Size, readings: Deque<F64> }
   // However many readings have been added, only the last few are held.
   claim @readings.size <= @capacity and @readings.size <= @end
 
-pub fn History.new(capacity: Length) -> History { History { capacity, end: 0, readings: Deque() } }
+pub fn History.new(capacity: Capacity) -> History {
+  History { capacity, end: 0, readings: Deque() }
+}
 
 // The position of the oldest reading that's held. `end` is the position that the next will have.
 pub fn History.start(self) -> Int { @end - @readings.size }
