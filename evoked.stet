@@ -114,6 +114,8 @@ pub fn Averager.finish(edit self) -> ignorable List<Outcome> {
 
 // Returns the typical response to a label, or none if it has no accepted trigger.
 pub fn Averager.response(self, label: Str) -> Response? {
+  claim (result?.count else 0) == @tally(label).accepted
+
   response.of(try @averages.get(label), @settings.before)
 }
 
