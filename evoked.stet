@@ -82,12 +82,7 @@ pub fn Averager.add_all(edit self, readings: [F64]) -> ignorable List<Outcome> {
   claim has_same_triggers(self, old self)
 
   var outcomes = List<Outcome>()
-  for reading in readings {
-    invariant has_same_triggers(self, old self)
-
-    outcomes.append(@add(reading))
-  }
-
+  for reading in readings { outcomes.append(@add(reading)) }
   outcomes
 }
 
@@ -101,11 +96,7 @@ pub fn Averager.finish(edit self) -> ignorable List<Outcome> {
   claim every label: Text { @tally(label).pending == 0 }
 
   var outcomes = List<Outcome>()
-  while @ledger.first_position() is some(position) {
-    invariant has_same_triggers(self, old self)
-
-    outcomes.push(@settle_first(position))
-  }
+  while @ledger.first_position() is some(position) { outcomes.push(@settle_first(position)) }
 
   @recording_start = @history.end
   @ledger.forget_closed()

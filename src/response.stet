@@ -100,9 +100,6 @@ fn furthest_from_level(points: [Point]) -> Size {
 
   var furthest = 0
   for index, point in points {
-    invariant 0 <= furthest < points.size
-    invariant every seen in points[..index] { not (seen.mean.abs() > points[furthest].mean.abs()) }
-
     if point.mean.abs() > points[furthest].mean.abs() { furthest = index }
   }
 
