@@ -20,3 +20,15 @@
    trigger, less the level before that trigger.
 5. I'm told of a peak only when it stands out from its standard error by the margin that I chose.
 6. However long I run, only a short history of readings is held.
+
+## Other rules that a user would notice
+- Readings after `finish()` are a new recording. Its windows join the same averages and its positions
+  carry on, but no window spans the two, and the earlier one's triggers overlap nothing in it.
+- A rejected trigger still counts as an event that overlaps its neighbors. A duplicate doesn't.
+- A verdict is final. An event that's reported more than `grace` readings late may miss a window that
+  it overlapped.
+- Outcomes come in order of position, and then of label.
+- Labels are compared exactly as they're written.
+- Of equal peaks, the earliest is taken. If the furthest point doesn't stand out, there's no peak,
+  even when a smaller one does.
+- Where all the windows agree exactly, the standard error is 0, and any mean but 0 stands out.

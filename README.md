@@ -1,2 +1,123 @@
 # evoked
-Averages the readings before and after each trigger into one typical response. SPEC.md has the brief.
+The effect of a deployment, a door opening or a valve closing can be invisible in any one noisy
+trace. This package captures a window of readings around each trigger, subtracts the level
+beforehand, and folds the window into a running mean and spread for the trigger's label. Out come the
+typical response, its peak, its delay and its recovery time. It holds only a short history, and
+rejects windows that are incomplete or disturbed.
+
+## Start here
+Add it to your project with `stet add PATH/TO/THIS/FOLDER local/evoked`. Then:
+
+```stet
+import local/evoked { Averager, Settings }
+
+fn main() {
+  var averager = Averager(Settings { before: 2, after: 3, max_swing: 50.0 })
+  for position in [2, 8, 14] { averager.trigger("door", position) }
+
+  averager.add_all([20.0, 20.0, 19.0, 16.1, 18.0, 20.0])
+  averager.add_all([23.0, 23.0, 22.0, 18.9, 21.0, 22.9])
+  averager.add_all([21.0, 21.0, 20.0, 999.0, 19.0, 21.0])  // The sensor glitched.
+  averager.finish()
+
+  tally = averager.tally("door")
+  Console.print("{tally.accepted} accepted, {tally.rejected} rejected")
+
+  if averager.response("door")?.peak(4.0) is some(peak) {
+    Console.print("peak of {peak.height.to_fixed(1)}, {peak.delay} after the trigger")
+    if peak.recovery is some(recovery) { Console.print("recovered {recovery} later") }
+  }
+}
+```
+```text
+2 accepted, 1 rejected
+peak of -4.0, 1 after the trigger
+recovered 2 later
+```
+demo/main.stet streams a noisy day of latencies, and draws what deployments do to them. Build and run
+it with `stet build demo/main.stet -o tmp/demo && tmp/demo`.
+
+## Time is counted in readings
+Readings are evenly spaced, and numbered from 0. A trigger's position is the number of the reading at
+which it happened, so for a timestamp, divide the time since the first reading by the interval.
+`position()` is the next reading's number. Delays and recovery times are in readings too.
+
+Triggers can come in any order, and as early as you like. **With recorded data, give the triggers
+first.** In a live stream, a trigger can be up to `after + grace` readings behind `position()`.
+
+| Setting | Meaning |
+|-|-|
+| `before` | Readings before the trigger's own, at least 1. Their mean is the level that's subtracted. |
+| `after` | Readings after the trigger's own. Make it cover the whole response. |
+| `max_swing` | The most that a window's highest and lowest readings may differ. There's no limit by default. |
+| `allows_overlap` | Whether to accept a window that another event's response reaches into. False by default. |
+| `grace` | Further readings to wait for late triggers, which delays each verdict as long. 0 by default. |
+
+| Call | What it does |
+|-|-|
+| `trigger(label, position)` | Returns `:pending` or `:rejected(reason)`. |
+| `add(reading)`, `add_all(readings)` | Returns an outcome, accepted or rejected, for each trigger whose wait has just ended. |
+| `add_missing()` | Does the same for a reading that never came. A NaN also counts as missing. |
+| `finish()` | Ends the recording, and returns the outcome of every trigger that was still pending. |
+| `tally(label)` | Counts the label's `triggers`, `accepted`, `pending` and `rejected`, and has `rejected_for(reason)`. |
+| `labels()`, `pending()` | List the labels, and the triggers that are waiting. |
+| `response(label)` | Returns none until a window is accepted. Then it has a `count`, and `points` (or `at(offset)`) with a `mean`, `spread` and `standard_error`. |
+| `response.peak(margin, recovered_within = 0.1)` | Returns the peak's `height`, `standard_error`, `delay` and `recovery`, or none. |
+
+## Why a trigger is rejected
+The first reason that applies is given. Each has a `description` to print.
+
+| Reason | Meaning |
+|-|-|
+| `before_start` | Its window begins before the recording does. |
+| `too_late` | It was reported after its window and the grace period had passed. |
+| `duplicate` | The same label is already pending at that position. |
+| `after_end` | The recording was finished before its window was complete. |
+| `missing_reading` | A reading in its window is missing. |
+| `reading_too_large` | A reading is infinite, or beyond ±1e290, where the sums could overflow. |
+| `swing_too_large` | Its window swings by more than `max_swing`. |
+| `overlapped` | Another event, of any label, is up to `before + after` readings earlier or `after` later. |
+
+## The peak
+The peak is where the mean is furthest from the level, up or down, from the trigger on. It's reported
+only if it's more than `margin` standard errors out, which takes at least two windows. `delay` runs
+from the trigger to the peak. `recovery` runs from the peak until the mean is back within
+`recovered_within` of the peak's height, with no later point that's outside that band and stands out
+by the margin. It's none if the window ends first.
+
+The peak is the best of many points, so choose a generous margin, above all with few windows. This
+is how often normal noise alone gave a peak, in 4,000 trials with `before: 20, after: 50`:
+
+| Windows | Margin 3 | Margin 4 | Margin 5 |
+|-:|-:|-:|-:|
+| 5 | 43% | 22% | 11% |
+| 30 | 21% | 1.6% | 0.05% |
+| 300 | 14% | 0.4% | 0% |
+
+## Memory and speed
+It holds `before + 1 + after + grace` readings, the pending triggers, and one average and tally for
+each label. A billion readings with over a million triggers took 12 seconds, in under 1 MB.
+
+## What's proved, and what's tested
+Proved, for calls that return:
+- Each trigger is counted once under its label, and a label's accepted, pending and rejected counts
+  add up to its triggers. The pending count is the number that really are waiting, which is 0 after
+  `finish()`, and the counts by reason add up to the rejected count.
+- A response's count is its label's number of accepted triggers. Adding a window to an average
+  updates every offset, once.
+- Rejecting a pending trigger changes no average, and accepting one changes no other label's. An
+  accepted window has all of its readings, and none is missing or infinite.
+- A reported peak is a point of the response that's beyond the margin, and no point from the trigger
+  on is further from the level.
+- The history never holds more readings than its capacity, and holds the latest ones in order.
+
+Only tested:
+- Which verdict and reason a trigger gets and when, the outcomes that calls return, the lining up of
+  windows, and the arithmetic of levels, means, spreads and standard errors. These are compared with
+  a model that keeps everything, on random streams.
+- Recovery times, by examples.
+
+Checked at run time, where a failure would be a panic: that the history still holds a pending
+trigger's window when it's judged, and that settings and margins are in range. For a number from
+outside, use `Length.of`, `Size.of`, `Positive.of`, `Margin.of` or `Share.of`, which return none
+instead.
