@@ -10,6 +10,7 @@ import ./src/history { History }
 import ./src/ledger { Ledger }
 import ./src/response
 import ./src/settings
+import ./src/settle
 import ./src/tally
 import ./src/trigger
 import ./src/window
@@ -66,16 +67,10 @@ pub fn Averager.trigger(edit self, label: Str, position: Int) -> ignorable Admis
 pub fn Averager.add(edit self, reading: F64) -> ignorable List<Outcome> {
   claim has_same_triggers(self, old self)
 
+  // This reading ends the wait for one more position.
+  last = @last_due() + 1
   @history.add(reading)
-
-  var outcomes = List<Outcome>()
-  while @ledger.first_position() is some(position) and @is_due(position) {
-    invariant has_same_triggers(self, old self)
-
-    outcomes.push(@settle_first(position))
-  }
-
-  outcomes
+  settle.through(last, edit @ledger, edit @averages, @history, @settings)
 }
 
 pub fn Averager.add_all(edit self, readings: [F64]) -> ignorable List<Outcome> {
@@ -95,9 +90,7 @@ pub fn Averager.finish(edit self) -> ignorable List<Outcome> {
   claim has_same_triggers(self, old self)
   claim every label: Text { @tally(label).pending == 0 }
 
-  var outcomes = List<Outcome>()
-  while @ledger.first_position() is some(position) { outcomes.push(@settle_first(position)) }
-
+  outcomes = settle.through(Int.max_value(), edit @ledger, edit @averages, @history, @settings)
   @recording_start = @history.end
   @ledger.forget_closed()
   outcomes
@@ -118,56 +111,13 @@ pub fn Averager.labels(self) -> List<Text> { @ledger.labels() }
 // The triggers that have no verdict yet, earliest first.
 pub fn Averager.pending(self) -> List<Trigger> { @ledger.pending() }
 
-// Whether the wait for a window at this position is over.
-fn Averager.is_due(self, position: Int) -> Bool {
-  position < @history.end - @settings.after - @settings.grace
-}
+// The wait is over for a trigger at this position or an earlier one.
+fn Averager.last_due(self) -> Int { @history.end - 1 - @settings.after - @settings.grace }
 
 fn Averager.refusal(self, position: Int) -> Reason? {
   if position < @recording_start + @settings.before { return :before_start }
-  if @is_due(position) { return :too_late }
+  if position <= @last_due() { return :too_late }
   none
-}
-
-// Whether another event affects the window of the earliest pending trigger, at this position.
-fn Averager.is_overlapped(self, position: Int) -> Bool {
-  window_start = position - @settings.before
-  @ledger.first_has_neighbor(window_start - @settings.after, position + @settings.after)
-}
-
-// Judges the earliest pending trigger, which is at this position, and averages it if it's sound.
-fn Averager.settle_first(edit self, position: Int) -> Outcome {
-  claim has_same_triggers(self, old self)
-
-  // A window only ever changes its own label's average, and only if it's accepted.
-  claim if result.verdict is not :accepted { identical(@averages, old @averages) }
-  claim every other: Text {
-    other == result.trigger.label or identical(@averages.get(other), (old @averages).get(other))
-  }
-
-  // An accepted window is all there.
-  spec from = position - (old @settings).before
-  spec to = position + (old @settings).after + 1
-  claim if result.verdict is :accepted {
-    @history.start() <= from
-      and to <= @history.end
-      and every reading in @history.held(from, to) { reading.is_finite() }
-  }
-
-  if position >= @history.end - @settings.after { return @reject_first(:after_end) }
-
-  readings = @history.window(position - @settings.before, @settings.width())
-  if window.flaw(readings, @settings.max_swing) is some(reason) { return @reject_first(reason) }
-  if not @settings.allows_overlap and @is_overlapped(position) { return @reject_first(:overlapped) }
-
-  accepted = @ledger.settle_first(:accepted)
-  edit average = @averages.get_or_insert_by(accepted.label, () => Average(readings.size))
-  average.add(window.without_level(readings, @settings.before))
-  Outcome { trigger: accepted, verdict: :accepted }
-}
-
-fn Averager.reject_first(edit self, reason: Reason) -> Outcome {
-  Outcome { trigger: @ledger.settle_first(:rejected(reason)), verdict: :rejected(reason) }
 }
 
 // No label has gained or lost a trigger.

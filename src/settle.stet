@@ -1,0 +1,98 @@
+// Gives pending triggers their verdicts, and averages the windows that are accepted.
+//
+// These functions take an Averager's fields one by one, since its claims don't hold while some of
+// its triggers are due.
+
+import ./average { Average }
+import ./history { History }
+import ./ledger { Ledger }
+import ./settings { Settings }
+import ./trigger { Outcome, Reason }
+import ./window
+
+// Settles every pending trigger up to the position `last`, earliest first. It's inline because it
+// runs for every reading, and usually has nothing to do.
+pub inline fn through(
+  last: Int,
+  edit ledger: Ledger,
+  edit averages: Map<Text, Average>,
+  history: History,
+  settings: Settings,
+) -> List<Outcome> {
+  claim keeps_counts(ledger, averages, old ledger, old averages)
+
+  var outcomes = List<Outcome>()
+  while ledger.first_position() is some(position) and position <= last {
+    invariant keeps_counts(ledger, averages, old ledger, old averages)
+
+    outcomes.push(settle_first(position, edit ledger, edit averages, history, settings))
+  }
+
+  outcomes
+}
+
+// Judges the earliest pending trigger, which is at this position, and averages it if it's sound.
+fn settle_first(
+  position: Int,
+  edit ledger: Ledger,
+  edit averages: Map<Text, Average>,
+  history: History,
+  settings: Settings,
+) -> Outcome {
+  claim keeps_counts(ledger, averages, old ledger, old averages)
+
+  // A window only ever changes its own label's average, and only if it's accepted.
+  claim if result.verdict is not :accepted { identical(averages, old averages) }
+  claim every other: Text {
+    other == result.trigger.label or identical(averages.get(other), (old averages).get(other))
+  }
+
+  // An accepted window is all there.
+  spec from = position - settings.before
+  spec to = position + settings.after + 1
+  claim if result.verdict is :accepted {
+    history.start() <= from
+      and to <= history.end
+      and every reading in history.held(from, to) { reading.is_finite() }
+  }
+
+  if position >= history.end - settings.after { return reject_first(edit ledger, :after_end) }
+
+  readings = history.window(position - settings.before, settings.width())
+  if window.flaw(readings, settings.max_swing) is some(reason) {
+    return reject_first(edit ledger, reason)
+  }
+
+  if not settings.allows_overlap and is_overlapped(position, ledger, settings) {
+    return reject_first(edit ledger, :overlapped)
+  }
+
+  accepted = ledger.settle_first(:accepted)
+  edit average = averages.get_or_insert_by(accepted.label, () => Average(readings.size))
+  average.add(window.without_level(readings, settings.before))
+  Outcome { trigger: accepted, verdict: :accepted }
+}
+
+// Whether another event affects the window of the earliest pending trigger, at this position.
+fn is_overlapped(position: Int, ledger: Ledger, settings: Settings) -> Bool {
+  window_start = position - settings.before
+  ledger.first_has_neighbor(window_start - settings.after, position + settings.after)
+}
+
+fn reject_first(edit ledger: Ledger, reason: Reason) -> Outcome {
+  Outcome { trigger: ledger.settle_first(:rejected(reason)), verdict: :rejected(reason) }
+}
+
+// No label has gained or lost a trigger, and its average has gained a window for each one accepted.
+spec fn keeps_counts(
+  ledger: Ledger,
+  averages: Map<Text, Average>,
+  old_ledger: Ledger,
+  old_averages: Map<Text, Average>,
+) -> Bool {
+  every label: Text {
+    ledger.tally(label).triggers == old_ledger.tally(label).triggers
+      and (averages.get(label)?.count else 0) - (old_averages.get(label)?.count else 0)
+        == ledger.tally(label).accepted - old_ledger.tally(label).accepted
+  }
+}
