@@ -5,6 +5,9 @@
 
 pub module
 
+// A panic would be in the user's program, so every index, sum and `require` has to be proved.
+must only panic explicitly
+
 import ./src/average { Average }
 import ./src/history { History }
 import ./src/ledger { Ledger }
@@ -41,6 +44,17 @@ pub type Averager {
   // A label's average is made of exactly as many windows as it has accepted triggers.
   claim every label: Text {
     (@averages.get(label)?.count else 0) == @ledger.tally(label).accepted
+  }
+
+  claim settle.fits_windows(@averages, @settings)
+
+  // The history is no longer than one window and its grace period.
+  claim @history.capacity == @settings.before + 1 + @settings.after + @settings.grace
+
+  // No trigger is left waiting once it's due, so the history still holds the start of its window.
+  claim every waiting in @ledger.waiting() {
+    waiting.position - @settings.before >= @recording_start
+      and waiting.position + @settings.after + @settings.grace >= @history.end
   }
 
 pub fn Averager.new(settings: Settings) -> Averager {

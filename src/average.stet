@@ -6,7 +6,7 @@
 type Cell { mean: F64 = 0.0, root_of_squares: F64 = 0.0 }
 
 // Returns the cell with one more value in it. The count includes that value.
-fn Cell.including(self, value: F64, count: Int) -> Cell {
+fn Cell.including(self, value: F64, count: Size) -> Cell {
   deviation = value - @mean
   weight = (F64(count - 1) / F64(count)).sqrt()
   Cell {

@@ -4,8 +4,8 @@
 pub type Capacity = Int where it >= 1
 
 pub type History { pub readonly capacity: Capacity, pub readonly end: Size, readings: Deque<F64> }
-  // However many readings have been added, only the last few are held.
-  claim @readings.size <= @capacity and @readings.size <= @end
+  // However many readings have been added, only the last few are held, as many as fit.
+  claim @readings.size == min(@capacity, @end)
 
 pub fn History.new(capacity: Capacity) -> History {
   History { capacity, end: 0, readings: Deque() }

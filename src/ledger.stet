@@ -31,6 +31,13 @@ pub fn Ledger.admit(edit self, trigger: Trigger, refusal: Reason?) -> Admission 
     other == trigger.label or identical(@tally(other), (old self).tally(other))
   }
 
+  // It joins the queue if it's pending, and no other trigger joins or leaves.
+  claim if refusal is some(reason) { result == :rejected(reason) }
+  claim every other: Trigger {
+    @waiting().has(other)
+      == ((old self).waiting().has(other) or (other == trigger and result is :pending))
+  }
+
   // An event disturbs its neighbors even if its own window can't be used.
   if refusal is not none { @note_closed(trigger.position) }
 
@@ -45,12 +52,22 @@ pub fn Ledger.admit(edit self, trigger: Trigger, refusal: Reason?) -> Admission 
 }
 
 // The position of the earliest pending trigger.
-pub fn Ledger.first_position(self) -> Int? { (try @queue.first()).key.position }
+pub fn Ledger.first_position(self) -> Int? {
+  claim result == @waiting().first()?.position
+  claim if result is some(position) {
+    every waiting in @waiting() { position <= waiting.position }
+  }
+
+  (try @queue.first()).key.position
+}
 
 // Gives the earliest pending trigger its verdict, and returns that trigger.
 pub fn Ledger.settle_first(edit self, verdict: Verdict) -> Trigger {
+  proved require @waiting().size > 0
+
   // One trigger moves from pending to its verdict, and no other count changes.
   claim (old self).first_position() == result.position
+  claim (old self).waiting() == [result] + @waiting()
   claim @tally(result.label).triggers == (old self).tally(result.label).triggers
   claim @tally(result.label).pending == (old self).tally(result.label).pending - 1
   claim @tally(result.label).accepted
@@ -59,8 +76,8 @@ pub fn Ledger.settle_first(edit self, verdict: Verdict) -> Trigger {
     other == result.label or identical(@tally(other), (old self).tally(other))
   }
 
-  entry = @queue.pop_first() else panic("no trigger is pending")
-  edit tally = @tallies.get(entry.key.label) else panic("a pending trigger wasn't counted")
+  entry = @queue.pop_first() else never
+  edit tally = @tallies.get(entry.key.label) else never
   tally.settle(verdict)
   @note_closed(entry.key.position)
   entry.key
@@ -86,3 +103,6 @@ pub fn Ledger.tally(self, label: Str) -> Tally { @tallies.get(label) else Tally(
 spec fn count_for(entries: [Entry<Trigger, ()>], label: Str) -> Int {
   entries.count(entry => entry.key.label == label)
 }
+
+// The pending triggers, earliest first.
+pub spec fn Ledger.waiting(self) -> [Trigger] { @queue.entries().map(entry => entry.key) }

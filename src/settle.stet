@@ -19,10 +19,20 @@ pub inline fn through(
   history: History,
   settings: Settings,
 ) -> List<Outcome> {
+  proved require holds_windows(history, ledger, settings), fits_windows(averages, settings)
+
+  claim terminates
+  claim fits_windows(averages, settings)
+  spec queued = (old ledger).waiting()
+  claim result.size <= queued.size and ledger.waiting() == queued[result.size..]
+  claim every waiting in ledger.waiting() { waiting.position > last }
   claim keeps_counts(ledger, averages, old ledger, old averages)
 
   var outcomes = List<Outcome>()
   while ledger.first_position() is some(position) and position <= last {
+    decreases ledger.waiting().size
+    invariant holds_windows(history, ledger, settings) and fits_windows(averages, settings)
+    invariant outcomes.size <= queued.size and ledger.waiting() == queued[outcomes.size..]
     invariant keeps_counts(ledger, averages, old ledger, old averages)
 
     outcomes.push(settle_first(position, edit ledger, edit averages, history, settings))
@@ -39,6 +49,10 @@ fn settle_first(
   history: History,
   settings: Settings,
 ) -> Outcome {
+  proved require ledger.first_position() == position
+  proved require holds_windows(history, ledger, settings), fits_windows(averages, settings)
+
+  claim fits_windows(averages, settings)
   claim keeps_counts(ledger, averages, old ledger, old averages)
 
   // A window only ever changes its own label's average, and only if it's accepted.
@@ -74,12 +88,14 @@ fn settle_first(
 }
 
 // Whether another event affects the window of the earliest pending trigger, at this position.
-fn is_overlapped(position: Int, ledger: Ledger, settings: Settings) -> Bool {
+fn is_overlapped(position: Size, ledger: Ledger, settings: Settings) -> Bool {
   window_start = position - settings.before
   ledger.first_has_neighbor(window_start - settings.after, position + settings.after)
 }
 
 fn reject_first(edit ledger: Ledger, reason: Reason) -> Outcome {
+  proved require ledger.waiting().size > 0
+
   Outcome { trigger: ledger.settle_first(:rejected(reason)), verdict: :rejected(reason) }
 }
 
@@ -94,5 +110,19 @@ spec fn keeps_counts(
     ledger.tally(label).triggers == old_ledger.tally(label).triggers
       and (averages.get(label)?.count else 0) - (old_averages.get(label)?.count else 0)
         == ledger.tally(label).accepted - old_ledger.tally(label).accepted
+  }
+}
+
+// No pending trigger's window has begun to leave the history.
+spec fn holds_windows(history: History, ledger: Ledger, settings: Settings) -> Bool {
+  every waiting in ledger.waiting() { waiting.position - settings.before >= history.start() }
+}
+
+// Every average has a place for each reading of a window.
+pub spec fn fits_windows(averages: Map<Text, Average>, settings: Settings) -> Bool {
+  every label: Text {
+    if averages.get(label) is some(average) {
+      average.width() == settings.before + 1 + settings.after
+    }
   }
 }
