@@ -57,6 +57,12 @@ pub type Averager {
       and waiting.position + @settings.after + @settings.grace >= @history.end
   }
 
+  // A trigger at a closed position would be refused, so none can join the queue behind one.
+  claim if @ledger.latest_closed is some(latest) {
+    latest - @settings.before < @recording_start
+      or latest + @settings.after + @settings.grace < @history.end
+  }
+
 pub fn Averager.new(settings: Settings) -> Averager {
   history = History(settings.width() + settings.grace)
   Averager { settings, history, recording_start: 0, ledger: Ledger(), averages: Map() }

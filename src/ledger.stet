@@ -7,9 +7,11 @@ import ./trigger { Admission, Reason, Trigger, Verdict }
 pub type Ledger {
   queue: SortedMap<Trigger, ()>,
   tallies: Map<Text, Tally>,
-  // The latest position of a trigger that was refused or settled. Those all come at or before the
-  // pending ones, so this is all that needs to be remembered of them to notice an overlap.
-  latest_closed: Int? = none,
+  // The latest position of a trigger that was refused or settled. By the claims below, that's all
+  // that needs to be remembered of those to notice an overlap.
+  pub readonly latest_closed: Int? = none,
+  // For proofs only: every trigger that was reported in this recording, whatever became of it.
+  pub readonly events: ProofOnly<List<Trigger>> = proof_only([]),
 }
   claim @queue.is_valid()
 
@@ -18,10 +20,32 @@ pub type Ledger {
     (@tallies.get(label)?.pending else 0) == count_for(@queue.entries(), label)
   }
 
+  // Closed triggers all come at or before the pending ones.
+  claim every waiting in @waiting() {
+    @events.has(waiting) and (@latest_closed else waiting.position) <= waiting.position
+  }
+
+  // `latest_closed` is the position of a closed trigger, and none of them comes after it.
+  claim if @latest_closed is some(latest) {
+    any event in @events { event.position == latest and not @waiting().has(event) }
+  }
+  claim every event in @events {
+    @waiting().has(event) or (@latest_closed is some(latest) and event.position <= latest)
+  }
+
 pub fn Ledger.new() -> Ledger { Ledger { queue: SortedMap.new(), tallies: Map() } }
 
 // Counts a new trigger, and queues it unless there's a reason to refuse it.
 pub fn Ledger.admit(edit self, trigger: Trigger, refusal: Reason?) -> Admission {
+  // Triggers are refused up to some position, and never beyond it.
+  proved require if refusal is none {
+    if @latest_closed is some(latest) { latest < trigger.position }
+  } else {
+    every waiting in @waiting() { trigger.position < waiting.position }
+  }
+
+  claim @events == old @events + [trigger]
+
   // The trigger is counted once, under its own label and in the state that's returned.
   spec before = (old self).tally(trigger.label)
   claim @tally(trigger.label).triggers == before.triggers + 1
@@ -39,7 +63,8 @@ pub fn Ledger.admit(edit self, trigger: Trigger, refusal: Reason?) -> Admission 
   }
 
   // An event disturbs its neighbors even if its own window can't be used.
-  if refusal is not none { @note_closed(trigger.position) }
+  @events = proof_only(@events + [trigger])
+  if refusal is not none { note_closed(edit @latest_closed, trigger.position) }
 
   admission: Admission = match refusal {
     some(reason) => :rejected(reason)
@@ -79,22 +104,29 @@ pub fn Ledger.settle_first(edit self, verdict: Verdict) -> Trigger {
   entry = @queue.pop_first() else never
   edit tally = @tallies.get(entry.key.label) else never
   tally.settle(verdict)
-  @note_closed(entry.key.position)
+  note_closed(edit @latest_closed, entry.key.position)
   entry.key
 }
 
 // Whether any trigger but the earliest pending one is in low..=high, a range around that one.
 pub fn Ledger.first_has_neighbor(self, low: Int, high: Int) -> Bool {
+  proved require @waiting().size > 0 and low <= @waiting()[0].position <= high
+
+  claim result == any event in @events { event != @waiting()[0] and low <= event.position <= high }
+
   if @latest_closed is some(previous) and previous >= low { return true }
   @queue.iter().get(1) is some(next) and next.key.position <= high
 }
 
 // Keeps the triggers that have a verdict from being the neighbors of later ones.
-pub fn Ledger.forget_closed(edit self) { @latest_closed = none }
+pub fn Ledger.forget_closed(edit self) {
+  proved require @waiting().size == 0
 
-fn Ledger.note_closed(edit self, position: Int) {
-  @latest_closed = max(position, @latest_closed else position)
+  @latest_closed = none
+  @events = proof_only([])
 }
+
+fn note_closed(edit latest: Int?, position: Int) { latest = max(position, latest else position) }
 
 pub fn Ledger.pending(self) -> List<Trigger> { @queue.keys() }
 pub fn Ledger.labels(self) -> List<Text> { @tallies.keys() }

@@ -16,7 +16,7 @@ test "each trigger is counted once, under its own label" {
   var ledger = Ledger()
   for position in 1..=3 { _ = ledger.admit(at(position, "door"), none) }
   expect ledger.admit(at(2, "door"), none) == :rejected(:duplicate)
-  expect ledger.admit(at(5, "door"), :missing_reading) == :rejected(:missing_reading)
+  expect ledger.admit(at(0, "door"), :missing_reading) == :rejected(:missing_reading)
   _ = ledger.settle_first(:accepted)
   _ = ledger.settle_first(:rejected(:missing_reading))
 

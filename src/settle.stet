@@ -26,6 +26,9 @@ pub inline fn through(
   spec queued = (old ledger).waiting()
   claim result.size <= queued.size and ledger.waiting() == queued[result.size..]
   claim every waiting in ledger.waiting() { waiting.position > last }
+  claim ledger.events == (old ledger).events
+  claim ledger.latest_closed == (old ledger).latest_closed
+    or (ledger.latest_closed else last) <= last
   claim keeps_counts(ledger, averages, old ledger, old averages)
 
   var outcomes = List<Outcome>()
@@ -33,6 +36,9 @@ pub inline fn through(
     decreases ledger.waiting().size
     invariant holds_windows(history, ledger, settings) and fits_windows(averages, settings)
     invariant outcomes.size <= queued.size and ledger.waiting() == queued[outcomes.size..]
+    invariant ledger.events == (old ledger).events
+    invariant ledger.latest_closed == (old ledger).latest_closed
+      or (ledger.latest_closed else last) <= last
     invariant keeps_counts(ledger, averages, old ledger, old averages)
 
     outcomes.push(settle_first(position, edit ledger, edit averages, history, settings))
@@ -89,6 +95,8 @@ fn settle_first(
 
 // Whether another event affects the window of the earliest pending trigger, at this position.
 fn is_overlapped(position: Size, ledger: Ledger, settings: Settings) -> Bool {
+  proved require ledger.first_position() == position
+
   window_start = position - settings.before
   ledger.first_has_neighbor(window_start - settings.after, position + settings.after)
 }
