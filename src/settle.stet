@@ -6,6 +6,7 @@
 import ./average { Average }
 import ./history { History }
 import ./ledger { Ledger }
+import ./rules
 import ./settings { Settings }
 import ./trigger { Outcome, Reason }
 import ./window
@@ -61,6 +62,9 @@ fn settle_first(
   claim fits_windows(averages, settings)
   claim keeps_counts(ledger, averages, old ledger, old averages)
 
+  claim (old ledger).waiting() == [result.trigger] + ledger.waiting()
+  claim result.verdict == rules.verdict(result.trigger, history.all, ledger.events, settings)
+
   // A window only ever changes its own label's average, and only if it's accepted.
   claim if result.verdict is not :accepted { identical(averages, old averages) }
   claim every other: Text {
@@ -74,6 +78,15 @@ fn settle_first(
     history.start() <= from
       and to <= history.end
       and every reading in history.held(from, to) { reading.is_finite() }
+  }
+
+  // Unless overlap is allowed, no other event affects any of its readings.
+  claim if result.verdict is :accepted and not settings.allows_overlap {
+    every event in ledger.events {
+      every delay in 0..=settings.after {
+        event == result.trigger or not (from <= event.position + delay < to)
+      }
+    }
   }
 
   if position >= history.end - settings.after { return reject_first(edit ledger, :after_end) }
@@ -96,6 +109,8 @@ fn settle_first(
 // Whether another event affects the window of the earliest pending trigger, at this position.
 fn is_overlapped(position: Size, ledger: Ledger, settings: Settings) -> Bool {
   proved require ledger.first_position() == position
+
+  claim result == rules.is_overlapped(ledger.waiting()[0], ledger.events, settings)
 
   window_start = position - settings.before
   ledger.first_has_neighbor(window_start - settings.after, position + settings.after)

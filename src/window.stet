@@ -1,5 +1,6 @@
 // Decides whether one window's readings are fit to average, and subtracts their level.
 
+import ./rules
 import ./settings { Length, Positive }
 import ./trigger { Reason }
 
@@ -10,6 +11,24 @@ pub const largest_reading = 1e290
 pub fn flaw(readings: [F64], max_swing: Positive?) -> Reason? {
   claim if result is none {
     every reading in readings { reading.is_finite() }
+  }
+
+  claim if rules.has_missing(readings) {
+    result == :missing_reading
+  } else if rules.has_too_large(readings) {
+    result == :reading_too_large
+  } else if max_swing is some(limit) and rules.swings_beyond(readings, limit) {
+    result == :swing_too_large
+  } else {
+    result is none
+  }
+
+  // No two readings are further apart than the limit. The prover can't show that rounding keeps
+  // differences of this size in order, so it's only proved of the highest and the lowest.
+  tested claim if result is none and max_swing is some(limit) {
+    every a in readings {
+      every b in readings { a - b <= limit }
+    }
   }
 
   if readings.any(reading => reading.is_nan()) { return :missing_reading }
