@@ -12,6 +12,7 @@ import ./src/average { Average }
 import ./src/history { History }
 import ./src/ledger { Ledger }
 import ./src/response
+import ./src/rules
 import ./src/settings
 import ./src/settle
 import ./src/tally
@@ -54,13 +55,12 @@ pub type Averager {
   // No trigger is left waiting once it's due, so the history still holds the start of its window.
   claim every waiting in @ledger.waiting() {
     waiting.position - @settings.before >= @recording_start
-      and waiting.position + @settings.after + @settings.grace >= @history.end
+      and not rules.is_due(waiting.position, @history.end, @settings)
   }
 
   // A trigger at a closed position would be refused, so none can join the queue behind one.
   claim if @ledger.latest_closed is some(latest) {
-    latest - @settings.before < @recording_start
-      or latest + @settings.after + @settings.grace < @history.end
+    latest - @settings.before < @recording_start or rules.is_due(latest, @history.end, @settings)
   }
 
 pub fn Averager.new(settings: Settings) -> Averager {
@@ -85,7 +85,7 @@ pub fn Averager.trigger(edit self, label: Str, position: Int) -> ignorable Admis
 // Adds the next reading, and returns the outcomes of the triggers that were waiting for it. A NaN
 // stands for a reading that's missing.
 pub fn Averager.add(edit self, reading: F64) -> ignorable List<Outcome> {
-  claim has_same_triggers(self, old self)
+  claim appends(self, old self, [reading], result) and settles(self, old self, result)
 
   // This reading ends the wait for one more position.
   last = @last_due() + 1
@@ -94,21 +94,48 @@ pub fn Averager.add(edit self, reading: F64) -> ignorable List<Outcome> {
 }
 
 pub fn Averager.add_all(edit self, readings: [F64]) -> ignorable List<Outcome> {
-  claim has_same_triggers(self, old self)
+  claim appends(self, old self, readings, result) and settles(self, old self, result)
 
   var outcomes = List<Outcome>()
-  for reading in readings { outcomes.append(@add(reading)) }
+  for index, reading in readings {
+    invariant appends(self, old self, readings[..index], outcomes)
+    invariant settles(self, old self, outcomes)
+
+    prove every outcome in outcomes {
+      outcome.verdict
+        == rules.verdict(outcome.trigger, @history.all + [reading], @ledger.events, @settings)
+    } by {
+      rules.verdict_ignores_later(
+        outcome.trigger,
+        @history.all,
+        [reading],
+        @ledger.events,
+        @settings,
+      )
+    }
+
+    outcomes.append(@add(reading))
+  }
+
   outcomes
 }
 
 // Stands in for a reading that never came, so that later ones keep their positions.
-pub fn Averager.add_missing(edit self) -> ignorable List<Outcome> { @add(F64.nan()) }
+pub fn Averager.add_missing(edit self) -> ignorable List<Outcome> {
+  claim appends(self, old self, [F64.nan()], result) and settles(self, old self, result)
+
+  @add(F64.nan())
+}
 
 // Ends the recording, and gives every pending trigger its verdict. Any later readings are a new
 // recording, whose windows join the same averages. Positions carry on from `position()`.
 pub fn Averager.finish(edit self) -> ignorable List<Outcome> {
-  claim has_same_triggers(self, old self)
+  claim settles(self, old self, result)
   claim every label: Text { @tally(label).pending == 0 }
+
+  // The next recording starts here, with no events.
+  claim identical(@history.all, (old @history).all)
+  claim @recording_start == @position() and @ledger.events.size == 0
 
   outcomes = settle.through(Int.max_value(), edit @ledger, edit @averages, @history, @settings)
   @recording_start = @history.end
@@ -129,7 +156,11 @@ pub fn Averager.tally(self, label: Str) -> Tally { @ledger.tally(label) }
 pub fn Averager.labels(self) -> List<Text> { @ledger.labels() }
 
 // The triggers that have no verdict yet, earliest first.
-pub fn Averager.pending(self) -> List<Trigger> { @ledger.pending() }
+pub fn Averager.pending(self) -> List<Trigger> {
+  claim result == @ledger.waiting()
+
+  @ledger.pending()
+}
 
 // The wait is over for a trigger at this position or an earlier one.
 fn Averager.last_due(self) -> Int { @history.end - 1 - @settings.after - @settings.grace }
@@ -140,7 +171,22 @@ fn Averager.refusal(self, position: Int) -> Reason? {
   none
 }
 
-// No label has gained or lost a trigger.
-spec fn has_same_triggers(now: Averager, before: Averager) -> Bool {
-  every label: Text { now.tally(label).triggers == before.tally(label).triggers }
+// These readings were added to the same recording, and no trigger was settled before it was due.
+spec fn appends(now: Averager, was: Averager, readings: [F64], outcomes: [Outcome]) -> Bool {
+  identical(now.history.all, was.history.all + readings)
+    and now.recording_start == was.recording_start
+    and now.ledger.events == was.ledger.events
+    and every outcome in outcomes {
+      rules.is_due(outcome.trigger.position, now.position(), now.settings)
+    }
+}
+
+// What every call that returns outcomes promises of them.
+spec fn settles(now: Averager, was: Averager, outcomes: [Outcome]) -> Bool {
+  identical(now.settings, was.settings)
+    // They're just the triggers that stopped being pending, each once and in order.
+    and was.ledger.waiting() == outcomes.map(outcome => outcome.trigger) + now.ledger.waiting()
+    and rules.are_judged(outcomes, now.history.all, was.ledger.events, now.settings)
+    // No label has gained or lost a trigger.
+    and every label: Text { now.tally(label).triggers == was.tally(label).triggers }
 }

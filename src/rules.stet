@@ -2,7 +2,7 @@
 // claims use these, so keep them apart from the code that they check.
 
 import ./settings { Settings }
-import ./trigger { Trigger, Verdict }
+import ./trigger { Outcome, Trigger, Verdict }
 
 // The verdict on a pending trigger, given all the readings and its recording's events so far.
 pub spec fn verdict(
@@ -28,6 +28,37 @@ pub spec fn verdict(
   }
 
   :accepted
+}
+
+// Each outcome has the verdict that its trigger should get.
+pub spec fn are_judged(
+  outcomes: [Outcome],
+  readings: [F64],
+  events: [Trigger],
+  settings: Settings,
+) -> Bool {
+  every outcome in outcomes {
+    outcome.verdict == verdict(outcome.trigger, readings, events, settings)
+  }
+}
+
+// Whether a trigger's wait is over, once there have been this many readings.
+pub spec fn is_due(position: Int, reading_count: Int, settings: Settings) -> Bool {
+  position + settings.after + settings.grace < reading_count
+}
+
+// Once a window is complete, later readings have no say in its verdict.
+pub proof fn verdict_ignores_later(
+  trigger: Trigger,
+  readings: [F64],
+  later: [F64],
+  events: [Trigger],
+  settings: Settings,
+) {
+  require trigger.position + settings.after < readings.size
+
+  claim verdict(trigger, readings + later, events, settings)
+    == verdict(trigger, readings, events, settings)
 }
 
 pub spec fn has_missing(window: [F64]) -> Bool {

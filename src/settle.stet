@@ -24,8 +24,9 @@ pub inline fn through(
 
   claim terminates
   claim fits_windows(averages, settings)
-  spec queued = (old ledger).waiting()
-  claim result.size <= queued.size and ledger.waiting() == queued[result.size..]
+  claim (old ledger).waiting() == result.map(outcome => outcome.trigger) + ledger.waiting()
+  claim every outcome in result { outcome.trigger.position <= last }
+  claim rules.are_judged(result, history.all, ledger.events, settings)
   claim every waiting in ledger.waiting() { waiting.position > last }
   claim ledger.events == (old ledger).events
   claim ledger.latest_closed == (old ledger).latest_closed
@@ -36,7 +37,9 @@ pub inline fn through(
   while ledger.first_position() is some(position) and position <= last {
     decreases ledger.waiting().size
     invariant holds_windows(history, ledger, settings) and fits_windows(averages, settings)
-    invariant outcomes.size <= queued.size and ledger.waiting() == queued[outcomes.size..]
+    invariant (old ledger).waiting() == outcomes.map(outcome => outcome.trigger) + ledger.waiting()
+    invariant every outcome in outcomes { outcome.trigger.position <= last }
+    invariant rules.are_judged(outcomes, history.all, ledger.events, settings)
     invariant ledger.events == (old ledger).events
     invariant ledger.latest_closed == (old ledger).latest_closed
       or (ledger.latest_closed else last) <= last
