@@ -114,7 +114,20 @@ pub fn Averager.add_all(edit self, readings: [F64]) -> ignorable List<Outcome> {
       )
     }
 
-    outcomes.append(@add(reading))
+    spec earlier = @history.all
+    settled = @add(reading)
+    prove every label: Text {
+      identical(
+        rules.accepted_windows(outcomes + settled, label, @history.all, @settings),
+        rules.accepted_windows(outcomes, label, earlier, @settings)
+          + rules.accepted_windows(settled, label, @history.all, @settings),
+      )
+    } by {
+      rules.windows_ignore_later(outcomes, label, earlier, [reading], @settings)
+      rules.windows_join(outcomes, settled, label, @history.all, @settings)
+    }
+
+    outcomes.append(settled)
   }
 
   outcomes
@@ -187,6 +200,9 @@ spec fn settles(now: Averager, was: Averager, outcomes: [Outcome]) -> Bool {
     // They're just the triggers that stopped being pending, each once and in order.
     and was.ledger.waiting() == outcomes.map(outcome => outcome.trigger) + now.ledger.waiting()
     and rules.are_judged(outcomes, now.history.all, was.ledger.events, now.settings)
+    and settle.averages_accepted(
+      now.averages, was.averages, outcomes, now.history.all, now.settings,
+    )
     // No label has gained or lost a trigger.
     and every label: Text { now.tally(label).triggers == was.tally(label).triggers }
 }

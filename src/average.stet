@@ -16,7 +16,24 @@ fn Cell.including(self, value: F64, count: Size) -> Cell {
 }
 
 // There's one count for all the cells, because a window is only ever added whole.
-pub type Average { pub readonly count: Size, cells: List<Cell> }
+pub type Average {
+  pub readonly count: Size,
+  cells: List<Cell>,
+  // For proofs only: every window that was added.
+  pub readonly windows: ProofOnly<List<List<F64>>> = proof_only([]),
+}
+  // Each cell is made of its own value from every window, and of nothing else.
+  claim @windows.size == @count
+  claim every window in @windows { window.size == @cells.size }
+  claim every index, cell in @cells { identical(cell, cell_of(@windows, index, @count)) }
+
+// The cell that comes of taking in the first `count` windows' values at one index.
+spec fn cell_of(windows: [List<F64>], index: Int, count: Size) -> Cell {
+  require count <= windows.size, every window in windows { 0 <= index < window.size }
+
+  if count == 0 { return Cell {} }
+  cell_of(windows[..count - 1], index, count - 1).including(windows[count - 1][index], count)
+}
 
 pub fn Average.new(width: Size) -> Average {
   Average { count: 0, cells: List.filled(width, Cell {}) }
@@ -33,6 +50,9 @@ pub fn Average.add(edit self, window: [F64]) {
     identical(@cells[i], (old @cells)[i].including(value, @count))
   }
 
+  claim identical(@windows, old @windows + [window])
+
+  @windows = proof_only(@windows + [window])
   @count += 1
   for i, value in window { @cells[i] = @cells[i].including(value, @count) }
 }

@@ -1,7 +1,7 @@
 // What the package should do, said of a whole recording, as if nothing were ever forgotten. Only
 // claims use these, so keep them apart from the code that they check.
 
-import ./settings { Settings }
+import ./settings { Length, Settings }
 import ./trigger { Outcome, Trigger, Verdict }
 
 // The verdict on a pending trigger, given all the readings and its recording's events so far.
@@ -59,6 +59,70 @@ pub proof fn verdict_ignores_later(
 
   claim verdict(trigger, readings + later, events, settings)
     == verdict(trigger, readings, events, settings)
+}
+
+// The windows that these outcomes add to a label's average: one for each of its accepted triggers.
+pub spec fn accepted_windows(
+  outcomes: [Outcome],
+  label: Str,
+  readings: [F64],
+  settings: Settings,
+) -> [List<F64>] {
+  last = outcomes.last() else return []
+  earlier = accepted_windows(outcomes[..outcomes.size - 1], label, readings, settings)
+  if not accepts(last, label) { return earlier }
+  earlier + [leveled_window(last.trigger.position, readings, settings)]
+}
+
+pub spec fn accepts(outcome: Outcome, label: Str) -> Bool {
+  outcome.trigger.label == label and outcome.verdict is :accepted
+}
+
+// The readings around a position, less their level. There are none unless they're all there.
+pub spec fn leveled_window(position: Int, readings: [F64], settings: Settings) -> List<F64> {
+  (from, to) = (position - settings.before, position + settings.after + 1)
+  if from < 0 or to > readings.size { return [] }
+  less_level(readings[from..to], settings.before)
+}
+
+// Each reading less the mean of the first `before`, with both measured from the first reading.
+pub spec fn less_level(window: [F64], before: Length) -> List<F64> {
+  opaque
+
+  require before <= window.size
+
+  level = window[..before].sum(reading => reading - window[0]) / F64(before)
+  window.map(reading => (reading - window[0]) - level)
+}
+
+// Nor do they change the windows that were accepted.
+pub proof fn windows_ignore_later(
+  outcomes: [Outcome],
+  label: Str,
+  readings: [F64],
+  later: [F64],
+  settings: Settings,
+) {
+  require every outcome in outcomes { outcome.trigger.position + settings.after < readings.size }
+
+  claim identical(
+    accepted_windows(outcomes, label, readings + later, settings),
+    accepted_windows(outcomes, label, readings, settings),
+  )
+}
+
+pub proof fn windows_join(
+  first: [Outcome],
+  second: [Outcome],
+  label: Str,
+  readings: [F64],
+  settings: Settings,
+) {
+  claim identical(
+    accepted_windows(first + second, label, readings, settings),
+    accepted_windows(first, label, readings, settings)
+      + accepted_windows(second, label, readings, settings),
+  )
 }
 
 pub spec fn has_missing(window: [F64]) -> Bool {

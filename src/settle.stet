@@ -27,6 +27,7 @@ pub inline fn through(
   claim (old ledger).waiting() == result.map(outcome => outcome.trigger) + ledger.waiting()
   claim every outcome in result { outcome.trigger.position <= last }
   claim rules.are_judged(result, history.all, ledger.events, settings)
+  claim averages_accepted(averages, old averages, result, history.all, settings)
   claim every waiting in ledger.waiting() { waiting.position > last }
   claim ledger.events == (old ledger).events
   claim ledger.latest_closed == (old ledger).latest_closed
@@ -40,6 +41,7 @@ pub inline fn through(
     invariant (old ledger).waiting() == outcomes.map(outcome => outcome.trigger) + ledger.waiting()
     invariant every outcome in outcomes { outcome.trigger.position <= last }
     invariant rules.are_judged(outcomes, history.all, ledger.events, settings)
+    invariant averages_accepted(averages, old averages, outcomes, history.all, settings)
     invariant ledger.events == (old ledger).events
     invariant ledger.latest_closed == (old ledger).latest_closed
       or (ledger.latest_closed else last) <= last
@@ -72,6 +74,15 @@ fn settle_first(
   claim if result.verdict is not :accepted { identical(averages, old averages) }
   claim every other: Text {
     other == result.trigger.label or identical(averages.get(other), (old averages).get(other))
+  }
+
+  // It's this window, less its level, that reaches the average.
+  claim if result.verdict is :accepted {
+    identical(
+      windows_of(averages, result.trigger.label),
+      windows_of(old averages, result.trigger.label)
+        + [rules.leveled_window(position, history.all, settings)],
+    )
   }
 
   // An accepted window is all there.
@@ -123,6 +134,29 @@ fn reject_first(edit ledger: Ledger, reason: Reason) -> Outcome {
   proved require ledger.waiting().size > 0
 
   Outcome { trigger: ledger.settle_first(:rejected(reason)), verdict: :rejected(reason) }
+}
+
+// Each label's average has gained the windows of its accepted outcomes. If there are none, it's
+// just as it was.
+pub spec fn averages_accepted(
+  now: Map<Text, Average>,
+  was: Map<Text, Average>,
+  outcomes: [Outcome],
+  readings: [F64],
+  settings: Settings,
+) -> Bool {
+  every label: Text {
+    identical(
+      windows_of(now, label),
+      windows_of(was, label) + rules.accepted_windows(outcomes, label, readings, settings),
+    )
+      and (outcomes.any(outcome => rules.accepts(outcome, label))
+        or identical(now.get(label), was.get(label)))
+  }
+}
+
+pub spec fn windows_of(averages: Map<Text, Average>, label: Str) -> [List<F64>] {
+  if averages.get(label) is some(average) { average.windows } else { [] }
 }
 
 // No label has gained or lost a trigger, and its average has gained a window for each one accepted.

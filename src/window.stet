@@ -48,6 +48,7 @@ pub fn without_level(readings: [F64], before: Length) -> List<F64> {
   require before <= readings.size
 
   claim result.size == readings.size
+  claim identical(result, rules.less_level(readings, before))
 
   // Measuring from one of the readings makes a flat line exactly zero. The plain mean would leave
   // the same rounding error in every window, which has no spread and so would pass for a peak.
