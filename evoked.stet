@@ -79,6 +79,36 @@ pub fn Averager.trigger(edit self, label: Str, position: Int) -> ignorable Admis
       == (old self).tally(counted).triggers + if counted == label { 1 } else { 0 }
   }
 
+  // It's pending unless there's a reason to refuse it, and then it gets the first that applies.
+  spec reported = Trigger { position, label }
+  claim if position - @settings.before < @recording_start {
+    result == :rejected(:before_start)
+  } else if rules.is_due(position, @position(), @settings) {
+    result == :rejected(:too_late)
+  } else if (old @ledger).waiting().has(reported) {
+    result == :rejected(:duplicate)
+  } else {
+    result == :pending
+  }
+
+  // The queue and the counts agree with that answer.
+  claim every other: Trigger {
+    @ledger.waiting().has(other)
+      == ((old @ledger).waiting().has(other) or (other == reported and result is :pending))
+  }
+
+  claim every counted: Text {
+    every reason: Reason {
+      @tally(counted).rejected_for(reason)
+        == (old self).tally(counted).rejected_for(reason)
+          + if counted == label and result == :rejected(reason) { 1 } else { 0 }
+    }
+  }
+
+  // It's an event even if it's refused, and it changes no reading or average.
+  claim @ledger.events == (old @ledger).events + [reported]
+  claim identical(self, Averager { ..old self, ledger: @ledger })
+
   @ledger.admit(Trigger { position, label }, @refusal(position))
 }
 
@@ -203,6 +233,5 @@ spec fn settles(now: Averager, was: Averager, outcomes: [Outcome]) -> Bool {
     and settle.averages_accepted(
       now.averages, was.averages, outcomes, now.history.all, now.settings,
     )
-    // No label has gained or lost a trigger.
-    and every label: Text { now.tally(label).triggers == was.tally(label).triggers }
+    and settle.counts_outcomes(now.ledger, was.ledger, outcomes)
 }

@@ -8,7 +8,7 @@ import ./history { History }
 import ./ledger { Ledger }
 import ./rules
 import ./settings { Settings }
-import ./trigger { Outcome, Reason }
+import ./trigger { Outcome, Reason, Verdict }
 import ./window
 
 // Settles every pending trigger up to the position `last`, earliest first. It's inline because it
@@ -28,6 +28,7 @@ pub inline fn through(
   claim every outcome in result { outcome.trigger.position <= last }
   claim rules.are_judged(result, history.all, ledger.events, settings)
   claim averages_accepted(averages, old averages, result, history.all, settings)
+  claim counts_outcomes(ledger, old ledger, result)
   claim every waiting in ledger.waiting() { waiting.position > last }
   claim ledger.events == (old ledger).events
   claim ledger.latest_closed == (old ledger).latest_closed
@@ -42,6 +43,7 @@ pub inline fn through(
     invariant every outcome in outcomes { outcome.trigger.position <= last }
     invariant rules.are_judged(outcomes, history.all, ledger.events, settings)
     invariant averages_accepted(averages, old averages, outcomes, history.all, settings)
+    invariant counts_outcomes(ledger, old ledger, outcomes)
     invariant ledger.events == (old ledger).events
     invariant ledger.latest_closed == (old ledger).latest_closed
       or (ledger.latest_closed else last) <= last
@@ -68,6 +70,7 @@ fn settle_first(
   claim keeps_counts(ledger, averages, old ledger, old averages)
 
   claim (old ledger).waiting() == [result.trigger] + ledger.waiting()
+  claim counts_outcomes(ledger, old ledger, [result])
   claim result.verdict == rules.verdict(result.trigger, history.all, ledger.events, settings)
 
   // A window only ever changes its own label's average, and only if it's accepted.
@@ -159,7 +162,24 @@ pub spec fn windows_of(averages: Map<Text, Average>, label: Str) -> [List<F64>] 
   if averages.get(label) is some(average) { average.windows } else { [] }
 }
 
-// No label has gained or lost a trigger, and its average has gained a window for each one accepted.
+// No label has gained or lost a trigger, and each outcome is counted under its label and verdict.
+pub spec fn counts_outcomes(now: Ledger, was: Ledger, outcomes: [Outcome]) -> Bool {
+  every label: Text {
+    now.tally(label).triggers == was.tally(label).triggers
+      and now.tally(label).accepted
+        == was.tally(label).accepted + count_with(outcomes, label, :accepted)
+      and every reason: Reason {
+        now.tally(label).rejected_for(reason)
+          == was.tally(label).rejected_for(reason) + count_with(outcomes, label, :rejected(reason))
+      }
+  }
+}
+
+spec fn count_with(outcomes: [Outcome], label: Str, verdict: Verdict) -> Int {
+  outcomes.count(outcome => outcome.trigger.label == label and outcome.verdict == verdict)
+}
+
+// Each label's average has gained a window for each trigger that was accepted.
 spec fn keeps_counts(
   ledger: Ledger,
   averages: Map<Text, Average>,
@@ -167,9 +187,8 @@ spec fn keeps_counts(
   old_averages: Map<Text, Average>,
 ) -> Bool {
   every label: Text {
-    ledger.tally(label).triggers == old_ledger.tally(label).triggers
-      and (averages.get(label)?.count else 0) - (old_averages.get(label)?.count else 0)
-        == ledger.tally(label).accepted - old_ledger.tally(label).accepted
+    (averages.get(label)?.count else 0) - (old_averages.get(label)?.count else 0)
+      == ledger.tally(label).accepted - old_ledger.tally(label).accepted
   }
 }
 

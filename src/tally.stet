@@ -21,6 +21,11 @@ internal fn Tally.new() -> Tally { Tally {} }
 pub fn Tally.rejected_for(self, reason: Reason) -> Int { @reasons.get(reason) else 0 }
 
 internal fn Tally.admit(edit self, admission: Admission) {
+  claim every reason: Reason {
+    @rejected_for(reason)
+      == (old self).rejected_for(reason) + if admission == :rejected(reason) { 1 } else { 0 }
+  }
+
   @triggers += 1
   match admission {
     :pending => @pending += 1
@@ -33,6 +38,11 @@ internal fn Tally.admit(edit self, admission: Admission) {
 
 internal fn Tally.settle(edit self, verdict: Verdict) {
   require @pending > 0
+
+  claim every reason: Reason {
+    @rejected_for(reason)
+      == (old self).rejected_for(reason) + if verdict == :rejected(reason) { 1 } else { 0 }
+  }
 
   @pending -= 1
   match verdict {
