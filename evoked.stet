@@ -8,7 +8,7 @@ pub module
 // A panic would be in the user's program, so every index, sum and `require` has to be proved.
 must only panic explicitly
 
-import ./src/average { Average }
+import ./src/average { Average, mean_of, spread_of }
 import ./src/history { History }
 import ./src/ledger { Ledger }
 import ./src/response
@@ -189,6 +189,19 @@ pub fn Averager.finish(edit self) -> ignorable List<Outcome> {
 // Returns the typical response to a label, or none if it has no accepted trigger.
 pub fn Averager.response(self, label: Str) -> Response? {
   claim (result?.count else 0) == @tally(label).accepted
+  claim (result is none) == (@tally(label).accepted == 0)
+
+  // There's a point for each offset, made of all the label's accepted windows at that offset.
+  spec windows = settle.windows_of(@averages, label)
+  claim if result is some(found) {
+    found.count == windows.size
+      and found.points.size == @settings.before + 1 + @settings.after
+      and every index, point in found.points {
+        point.offset == index - @settings.before
+          and identical(point.mean, mean_of(windows, index, found.count))
+          and identical(point.spread, spread_of(windows, index, found.count))
+      }
+  }
 
   response.of(try @averages.get(label), @settings.before)
 }

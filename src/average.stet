@@ -27,14 +27,6 @@ pub type Average {
   claim every window in @windows { window.size == @cells.size }
   claim every index, cell in @cells { identical(cell, cell_of(@windows, index, @count)) }
 
-// The cell that comes of taking in the first `count` windows' values at one index.
-spec fn cell_of(windows: [List<F64>], index: Int, count: Size) -> Cell {
-  require count <= windows.size, every window in windows { 0 <= index < window.size }
-
-  if count == 0 { return Cell {} }
-  cell_of(windows[..count - 1], index, count - 1).including(windows[count - 1][index], count)
-}
-
 pub fn Average.new(width: Size) -> Average {
   Average { count: 0, cells: List.filled(width, Cell {}) }
 }
@@ -60,6 +52,8 @@ pub fn Average.add(edit self, window: [F64]) {
 pub fn Average.mean(self, index: Int) -> F64 {
   require 0 <= index < @width()
 
+  claim identical(result, mean_of(@windows, index, @count))
+
   @cells[index].mean
 }
 
@@ -67,6 +61,31 @@ pub fn Average.mean(self, index: Int) -> F64 {
 pub fn Average.spread(self, index: Int) -> F64? {
   require 0 <= index < @width()
 
+  claim identical(result, spread_of(@windows, index, @count))
+
   if @count < 2 { return none }
   @cells[index].root_of_squares / F64(@count - 1).sqrt()
+}
+
+// The cell that comes of taking in the first `count` windows' values at one index.
+spec fn cell_of(windows: [List<F64>], index: Int, count: Size) -> Cell {
+  require count <= windows.size, every window in windows { 0 <= index < window.size }
+
+  if count == 0 { return Cell {} }
+  cell_of(windows[..count - 1], index, count - 1).including(windows[count - 1][index], count)
+}
+
+// The running mean and spread of the windows at one index. These say which values go in, and use
+// the code's own arithmetic, whose accuracy is only tested.
+pub spec fn mean_of(windows: [List<F64>], index: Int, count: Size) -> F64 {
+  require count <= windows.size, every window in windows { 0 <= index < window.size }
+
+  cell_of(windows, index, count).mean
+}
+
+pub spec fn spread_of(windows: [List<F64>], index: Int, count: Size) -> F64? {
+  require count <= windows.size, every window in windows { 0 <= index < window.size }
+
+  if count < 2 { return none }
+  cell_of(windows, index, count).root_of_squares / F64(count - 1).sqrt()
 }

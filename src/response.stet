@@ -1,6 +1,6 @@
 // The typical response to one label's triggers, as it stood when it was asked for.
 
-import ./average { Average }
+import ./average { Average, mean_of, spread_of }
 
 // The response at one offset, which is a number of readings from the trigger.
 pub data Point {
@@ -42,9 +42,27 @@ pub type Response {
   pub readonly points: List<Point>,
   before: Size,
 } where before < points.size
+  claim every index, point in @points { point.offset == index - @before }
+
+  // Every point has a spread once there are two windows. Its standard error comes from that spread
+  // and the one count.
+  claim every point in @points {
+    if point.spread is some(spread) {
+      @count >= 2 and identical(point.standard_error, some(spread / F64(@count).sqrt()))
+    } else {
+      @count < 2 and point.standard_error is none
+    }
+  }
 
 pub fn of(average: Average, before: Size) -> Response {
   require before < average.width()
+
+  claim result.count == average.count and result.points.size == average.width()
+  claim every index, point in result.points {
+    point.offset == index - before
+      and identical(point.mean, mean_of(average.windows, index, average.count))
+      and identical(point.spread, spread_of(average.windows, index, average.count))
+  }
 
   points = List.filled_by(average.width(), index => {
     spread = average.spread(index)
@@ -56,7 +74,12 @@ pub fn of(average: Average, before: Size) -> Response {
 }
 
 // Returns the point at an offset, or none if that's outside the window.
-pub fn Response.at(self, offset: Int) -> Point? { @points.get(try offset.checked_add(@before)) }
+pub fn Response.at(self, offset: Int) -> Point? {
+  claim every point in @points { point.offset != offset or identical(result, some(point)) }
+  claim (result is none) == every point in @points { point.offset != offset }
+
+  @points.get(try offset.checked_add(@before))
+}
 
 // Finds where the mean is furthest from the level, from the trigger on, and takes the earliest of a
 // tie. Returns none unless that point stands out by the margin, which takes at least two windows.

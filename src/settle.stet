@@ -197,11 +197,11 @@ spec fn holds_windows(history: History, ledger: Ledger, settings: Settings) -> B
   every waiting in ledger.waiting() { waiting.position - settings.before >= history.start() }
 }
 
-// Every average has a place for each reading of a window.
+// Every average has at least one window, and a place for each of a window's readings.
 pub spec fn fits_windows(averages: Map<Text, Average>, settings: Settings) -> Bool {
   every label: Text {
     if averages.get(label) is some(average) {
-      average.width() == settings.before + 1 + settings.after
+      average.count > 0 and average.width() == settings.before + 1 + settings.after
     }
   }
 }
