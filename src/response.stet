@@ -21,6 +21,8 @@ pub type Share = F64 where 0.0 <= it < 1.0
 
 // Whether the mean is further from the level than this many standard errors.
 pub fn Point.stands_out(self, margin: Margin) -> Bool {
+  claim result == is_beyond(self, margin)
+
   @standard_error is some(error) and @mean.abs() > margin * error
 }
 
@@ -98,12 +100,27 @@ pub fn Response.peak(self, margin: Margin, recovered_within: Share = 0.1) -> Pea
     every point in @points[@before..] { not (point.mean.abs() > peak.height.abs()) }
   }
 
-  // It's withheld only if a point that's as far out as any falls short of the margin.
+  // Its delay is that point's offset, and no earlier point from the trigger on is as far out.
+  claim if result is some(peak) {
+    @points[@before + peak.delay].offset == peak.delay
+      and is_first_furthest(@points[@before..], peak.delay)
+  }
+
+  // It's withheld only if the earliest of the furthest points falls short of the margin.
   claim if result is none {
-    any top in @points[@before..] {
-      not top.stands_out(margin)
-        and every point in @points[@before..] { not (point.mean.abs() > top.mean.abs()) }
+    any index, top in @points[@before..] {
+      not is_beyond(top, margin) and is_first_furthest(@points[@before..], index)
     }
+  }
+
+  // The recovery time runs from the peak to the first point at which the response is over.
+  claim if result is some(peak) {
+    is_recovery(
+      peak.recovery,
+      @points[@before + peak.delay..],
+      recovered_within * peak.height.abs(),
+      margin,
+    )
   }
 
   aftermath = @points[@before..]
@@ -119,7 +136,7 @@ fn furthest_from_level(points: [Point]) -> Size {
   require points.size > 0
 
   claim result < points.size
-  claim every point in points { not (point.mean.abs() > points[result].mean.abs()) }
+  claim is_first_furthest(points, result)
 
   var furthest = 0
   for index, point in points {
@@ -133,8 +150,14 @@ fn furthest_from_level(points: [Point]) -> Size {
 // level for good. Only a point that stands out counts as leaving the band again, so that a response
 // which rings isn't over at its first crossing, but noise doesn't prolong one.
 fn recovery_time(points: [Point], band: F64, margin: Margin) -> Size? {
+  proved require points.size > 0
+
+  claim is_recovery(result, points, band, margin)
+
   var recovery: Size? = none
   for index in 1..points.size {
+    invariant is_recovery(recovery, points[..index], band, margin)
+
     point = points[index]
     if point.mean.abs() <= band {
       if recovery is none { recovery = index }
@@ -144,4 +167,34 @@ fn recovery_time(points: [Point], band: F64, margin: Margin) -> Size? {
   }
 
   recovery
+}
+
+spec fn is_beyond(point: Point, margin: F64) -> Bool {
+  point.standard_error is some(error) and point.mean.abs() > margin * error
+}
+
+// No point is further from the level than the one at `top`, and no earlier one is as far.
+spec fn is_first_furthest(points: [Point], top: Int) -> Bool {
+  0 <= top < points.size
+    and every point in points { not (point.mean.abs() > points[top].mean.abs()) }
+    and every point in points[..top] { not (point.mean.abs() >= points[top].mean.abs()) }
+}
+
+// Whether this is the least time at which the response is over, or none if there's no such time.
+spec fn is_recovery(recovery: Size?, from_peak: [Point], band: F64, margin: F64) -> Bool {
+  if recovery is some(time) {
+    is_over(from_peak, time, band, margin)
+      and every earlier in 1..time { not is_over(from_peak, earlier, band, margin) }
+  } else {
+    every time in 1..from_peak.size { not is_over(from_peak, time, band, margin) }
+  }
+}
+
+// At this time after the peak the mean is within the band, and it never clearly leaves again.
+spec fn is_over(from_peak: [Point], time: Int, band: F64, margin: F64) -> Bool {
+  1 <= time < from_peak.size
+    and from_peak[time].mean.abs() <= band
+    and every later in time..from_peak.size {
+      from_peak[later].mean.abs() <= band or not is_beyond(from_peak[later], margin)
+    }
 }
