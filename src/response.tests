@@ -87,3 +87,13 @@ test "a response that rings isn't over when it first crosses the level" {
 test "noise that doesn't stand out doesn't prolong a response" {
   expect response_with([10.0, 2.0, 0.5, 2.0, -2.5, 0.0], 1.0).recovery() == 2
 }
+
+test "a response is over within a tenth of its peak, unless another share is chosen" {
+  expect response_with([100.0, 10.01, 10.0, 9.99], 0.1).peak(3.0)?.recovery == 2
+}
+
+test "where the windows agree exactly, any mean but 0 stands out by any finite margin" {
+  response = response_to([[0.0, 1e-300], [0.0, 1e-300]])
+  expect response.peak(each(0.0, F64.max_value()))?.standard_error == 0.0
+  expect response.peak(F64.infinity()) is none
+}

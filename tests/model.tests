@@ -1,7 +1,9 @@
 // Compares the package with a model that keeps every reading and trigger, and calls none of its
 // code.
 
-import evoked { Admission, Averager, Outcome, Reason, Settings, Trigger, Verdict }
+import evoked {
+  Admission, Averager, Margin, Outcome, Peak, Point, Reason, Settings, Share, Trigger, Verdict,
+}
 import random
 
 type Step = read(F64) | report(Trigger) | finish
@@ -76,6 +78,31 @@ fn Model.settle(edit self, is_finishing: Bool) -> List<Outcome> {
 
 fn mean_of(values: [F64]) -> F64 { values.sum() / F64(values.size) }
 
+// Tries every candidate against the README's words.
+fn plain_peak(points: [Point], margin: F64, share: F64) -> Peak? {
+  aftermath = points.filter(point => point.offset >= 0)
+  top = try aftermath.first_where(point => aftermath.all(it => it.mean.abs() <= point.mean.abs()))
+  if not is_significant(top, margin) { return none }
+
+  band = share * top.mean.abs()
+  end = aftermath.first_where(point => {
+    later = aftermath.filter(it => it.offset > point.offset)
+    point.offset > top.offset
+      and point.mean.abs() <= band
+      and not later.any(it => it.mean.abs() > band and is_significant(it, margin))
+  })
+
+  recovery: Size? = if end is some(point) { point.offset - top.offset } else { none }
+  Peak { height: top.mean, standard_error: try top.standard_error, delay: top.offset, recovery }
+}
+
+fn is_significant(point: Point, margin: F64) -> Bool {
+  point.standard_error is some(error) and point.mean.abs() > margin * error
+}
+
+const margins: List<Margin> = [0.0, 1.0, 3.0]
+const shares: List<Share> = [0.0, 0.1, 0.5]
+
 fn expect_same_counts(averager: Averager, model: Model, label: Str) {
   reports = model.reports.filter(report => report.trigger.label == label)
   tally = averager.tally(label)
@@ -114,6 +141,13 @@ fn expect_same_response(averager: Averager, model: Model, label: Str) {
     expect point.spread is some(spread) and spread.is_near(variance.sqrt(), 1e-9)
     expect point.standard_error is some(error)
       and error.is_near((variance / F64(values.size)).sqrt(), 1e-9)
+  }
+
+  // This starts from the points that were just checked, since rounding would break a tie otherwise.
+  for margin in margins {
+    for share in shares {
+      expect response.peak(margin, share) == plain_peak(response.points, margin, share)
+    }
   }
 }
 
@@ -171,4 +205,53 @@ test "the model's runs reach every reason, and average many windows" {
   tallies = List.filled_by(20, seed => compare_run(settings, seed).tally("door"))
   expect tallies.any(tally => tally.accepted >= 5)
   for reason in Reason.all { expect tallies.any(tally => tally.rejected_for(reason) > 0) }
+}
+
+test "the model's runs reach peaks that recover, that don't, and that are withheld" {
+  settings = Settings { before: 2, after: 4, allows_overlap: true }
+  responses =
+    List.filled_by(20, seed => compare_run(settings, seed).response("door")).filter_map(it => it)
+  peaks = responses.map(response => response.peak(1.0, 0.1))
+  expect peaks.any(peak => peak is none)
+  expect peaks.any(peak => peak is some(Peak { recovery: some(_), .. }))
+  expect peaks.any(peak => peak is some(Peak { recovery: none, .. }))
+}
+
+// Each is a mean and its standard error. Two tie for the peak, two are on the edge of its band, and
+// two are outside the band. One of each pair stands out by a margin of 1.5, and the other doesn't.
+const shapes = [
+  (4.0, 1.0),
+  (-4.0, 3.0),
+  (-2.0, 1.0),
+  (2.0, 3.0),
+  (-3.0, 1.0),
+  (3.0, 3.0),
+  (0.0, 0.0),
+]
+
+// Random streams seldom tie, or land on the edge of the band.
+test "every short response has the plain version's peak, delay and recovery time" {
+  for choices in 0..shapes.size.pow(4) {
+    points = List.filled_by(4, offset => {
+      (mean, error) = shapes[choices / shapes.size.pow(offset) % shapes.size]
+      Point { offset, mean, spread: none, standard_error: error }
+    })
+
+    // Two windows, on either side of the mean, have their distance from it as the standard error.
+    var averager = Averager(Settings { before: 1, after: 3 })
+    for (level, side) in [(10.0, 1.0), (-70.0, -1.0)] {
+      averager.add(level)
+      averager.trigger("door", averager.position())
+      for point in points {
+        averager.add(
+          level + point.mean + side * (point.standard_error else panic("it was set above"))
+        )
+      }
+    }
+
+    peak = averager.response("door")?.peak(1.5, 0.5)
+    expected = plain_peak(points, 1.5, 0.5)
+    expect (peak?.height, peak?.delay, peak?.recovery)
+      == (expected?.height, expected?.delay, expected?.recovery)
+  }
 }
