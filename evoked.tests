@@ -111,6 +111,21 @@ test "a second recording joins the average, but no window spans the two" {
   expect averager.trigger("door", averager.position() + 1) == :rejected(:before_start)
 }
 
+test "an event counts in the recording that it's reported in, even if it came just before it" {
+  is_reported_late = each(false, true)
+  var averager = Averager(short)
+  averager.add_zeros(5)
+  if not is_reported_late { averager.trigger("valve", 4) }
+  averager.finish()
+  if is_reported_late {
+    expect averager.trigger("valve", 4) == :rejected(:before_start)
+  }
+
+  averager.trigger("door", 7)
+  expected: Verdict = if is_reported_late { :rejected(:overlapped) } else { :accepted }
+  expect verdicts(averager.add_zeros(5)) == [expected]
+}
+
 test "a window is rejected if another event's response reaches into it" {
   overlapped = Verdict.rejected(:overlapped)
   (gap, first, second) = each(

@@ -6,7 +6,7 @@ import evoked {
 }
 import random
 
-type Step = read(F64) | report(Trigger) | finish
+type Step = read(F64) | read_all(List<F64>) | miss | report(Trigger) | finish
 
 // A trigger's verdict is none while it's pending.
 data Report { trigger: Trigger, recording: Int, verdict: Verdict? }
@@ -157,10 +157,11 @@ const labels: List<Text> = ["door", "valve"]
 fn random_step(edit rng: random.Rng, position: Int) -> Step {
   match rng.below(100) {
     0 => :finish
-    1 => :read(F64.nan())
+    1 => if rng.chance(0.5) { :read(F64.nan()) } else { :miss }
     2 => :read(if rng.chance(0.5) { F64.infinity() } else { 1000.0 })
     3..=20 =>
       :report(Trigger { position: position + rng.between(-6, 6), label: labels[rng.below(2)] })
+    21..=23 => :read_all(List.filled_by(rng.below(12), _ => F64(rng.below(12))))
     else => :read(F64(rng.below(12)))
   }
 }
@@ -173,12 +174,21 @@ fn compare_run(settings: Settings, seed: Int) -> Averager {
         model.readings.push(reading)
         expect averager.add(reading) == model.settle(false)
       }
+      :read_all(readings) => {
+        model.readings.extend(readings)
+        expect averager.add_all(readings) == model.settle(false)
+      }
+      :miss => {
+        model.readings.push(F64.nan())
+        expect averager.add_missing() == model.settle(false)
+      }
       :report(trigger) => {
         expect averager.trigger(trigger.label, trigger.position) == model.report(trigger)
       }
       :finish => expect averager.finish() == model.settle(true)
     }
 
+    expect averager.position() == model.readings.size
     for label in labels { expect_same_counts(averager, model, label) }
   }
 
