@@ -23,14 +23,6 @@ pub fn flaw(readings: [F64], max_swing: Positive?) -> Reason? {
     result is none
   }
 
-  // No two readings are further apart than the limit. The prover can't show that rounding keeps
-  // differences of this size in order, so it's only proved of the highest and the lowest.
-  tested claim if result is none and max_swing is some(limit) {
-    every a in readings {
-      every b in readings { a - b <= limit }
-    }
-  }
-
   if readings.any(reading => reading.is_nan()) { return :missing_reading }
   if readings.any(reading => reading.abs() > largest_reading) { return :reading_too_large }
   if max_swing is some(limit) and swing(readings) > limit { return :swing_too_large }

@@ -18,6 +18,18 @@ test "a window may swing by the limit, and no more" {
   expect flaw([-largest_reading, largest_reading], none) is none
 }
 
+// The prover can't show that rounding keeps differences of this size in order, so the claim on
+// `flaw` is only about the highest reading and the lowest.
+test "a window passes just if no two readings are further apart than the limit" (drawn: List<F64>) {
+  readings = drawn.filter(reading => reading.abs() <= largest_reading)
+  widest = readings.flat_map(a => readings.map(b => a - b)).max() else 0.0
+  limit = Positive.of(widest) else return
+  expect flaw(readings, limit) is none
+
+  just_under = Positive.of(F64.from_bits(limit.bits() - 1)) else return
+  expect flaw(readings, just_under) == :swing_too_large
+}
+
 test "the level is the mean of the readings before the trigger" {
   expect without_level([9.0, 11.0, 15.0, 10.0], 2) == [-1.0, 1.0, 5.0, 0.0]
 }
