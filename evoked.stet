@@ -64,6 +64,11 @@ pub type Averager {
   }
 
 pub fn Averager.new(settings: Settings) -> Averager {
+  // It starts empty, with the settings that were asked for.
+  claim identical(result.settings, settings)
+  claim result.position() == 0 and result.recording_start == 0 and result.ledger.events.size == 0
+  claim every label: Text { result.tally(label).triggers == 0 }
+
   history = History(settings.width() + settings.grace)
   Averager { settings, history, recording_start: 0, ledger: Ledger(), averages: Map() }
 }

@@ -128,7 +128,19 @@ pub fn Ledger.forget_closed(edit self) {
 
 fn note_closed(edit latest: Int?, position: Int) { latest = max(position, latest else position) }
 
-pub fn Ledger.pending(self) -> List<Trigger> { @queue.keys() }
+pub fn Ledger.pending(self) -> List<Trigger> {
+  claim result == @waiting()
+
+  // They're in order of position and then of label, so none is there twice.
+  claim every i in 1..result.size {
+    result[i - 1].position < result[i].position
+      or (result[i - 1].position == result[i].position and result[i - 1].label < result[i].label)
+  }
+
+  proof @queue.is_ascending_when_valid()
+  @queue.keys()
+}
+
 pub fn Ledger.labels(self) -> List<Text> { @tallies.keys() }
 pub fn Ledger.tally(self, label: Str) -> Tally { @tallies.get(label) else Tally() }
 
