@@ -136,6 +136,7 @@ pub fn Averager.add_all(edit self, readings: [F64]) -> ignorable List<Outcome> {
     invariant appends(self, old self, readings[..index], outcomes)
     invariant settles(self, old self, outcomes)
 
+    // This reading changes neither the verdicts so far nor the windows that they accepted.
     prove every outcome in outcomes {
       outcome.verdict
         == rules.verdict(outcome.trigger, @history.all + [reading], @ledger.events, @settings)

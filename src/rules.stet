@@ -4,6 +4,13 @@
 import ./settings { Length, Settings }
 import ./trigger { Outcome, Trigger, Verdict }
 
+part proofs/rules
+
+// Whether a trigger's wait is over, once there have been this many readings.
+pub spec fn is_due(position: Int, reading_count: Int, settings: Settings) -> Bool {
+  position + settings.after + settings.grace < reading_count
+}
+
 // The verdict on a pending trigger, given all the readings and its recording's events so far.
 pub spec fn verdict(
   trigger: Trigger,
@@ -30,6 +37,27 @@ pub spec fn verdict(
   :accepted
 }
 
+pub spec fn has_missing(window: [F64]) -> Bool {
+  any reading in window { reading.is_nan() }
+}
+
+pub spec fn has_too_large(window: [F64]) -> Bool {
+  any reading in window { reading.abs() > 1e290 }
+}
+
+pub spec fn swings_beyond(window: [F64], limit: F64) -> Bool {
+  window.max() is some(highest) and window.min() is some(lowest) and highest - lowest > limit
+}
+
+// Whether the readings that another event affects meet those of the trigger's window.
+pub spec fn is_overlapped(trigger: Trigger, events: [Trigger], settings: Settings) -> Bool {
+  any event in events {
+    event != trigger
+      and event.position + settings.after >= trigger.position - settings.before
+      and event.position <= trigger.position + settings.after
+  }
+}
+
 // Each outcome has the verdict that its trigger should get.
 pub spec fn are_judged(
   outcomes: [Outcome],
@@ -40,25 +68,6 @@ pub spec fn are_judged(
   every outcome in outcomes {
     outcome.verdict == verdict(outcome.trigger, readings, events, settings)
   }
-}
-
-// Whether a trigger's wait is over, once there have been this many readings.
-pub spec fn is_due(position: Int, reading_count: Int, settings: Settings) -> Bool {
-  position + settings.after + settings.grace < reading_count
-}
-
-// Once a window is complete, later readings have no say in its verdict.
-pub proof fn verdict_ignores_later(
-  trigger: Trigger,
-  readings: [F64],
-  later: [F64],
-  events: [Trigger],
-  settings: Settings,
-) {
-  require trigger.position + settings.after < readings.size
-
-  claim verdict(trigger, readings + later, events, settings)
-    == verdict(trigger, readings, events, settings)
 }
 
 // The windows that these outcomes add to a label's average: one for each of its accepted triggers.
@@ -93,55 +102,4 @@ pub spec fn less_level(window: [F64], before: Length) -> List<F64> {
 
   level = window[..before].sum(reading => reading - window[0]) / F64(before)
   window.map(reading => (reading - window[0]) - level)
-}
-
-// Nor do they change the windows that were accepted.
-pub proof fn windows_ignore_later(
-  outcomes: [Outcome],
-  label: Str,
-  readings: [F64],
-  later: [F64],
-  settings: Settings,
-) {
-  require every outcome in outcomes { outcome.trigger.position + settings.after < readings.size }
-
-  claim identical(
-    accepted_windows(outcomes, label, readings + later, settings),
-    accepted_windows(outcomes, label, readings, settings),
-  )
-}
-
-pub proof fn windows_join(
-  first: [Outcome],
-  second: [Outcome],
-  label: Str,
-  readings: [F64],
-  settings: Settings,
-) {
-  claim identical(
-    accepted_windows(first + second, label, readings, settings),
-    accepted_windows(first, label, readings, settings)
-      + accepted_windows(second, label, readings, settings),
-  )
-}
-
-pub spec fn has_missing(window: [F64]) -> Bool {
-  any reading in window { reading.is_nan() }
-}
-
-pub spec fn has_too_large(window: [F64]) -> Bool {
-  any reading in window { reading.abs() > 1e290 }
-}
-
-pub spec fn swings_beyond(window: [F64], limit: F64) -> Bool {
-  window.max() is some(highest) and window.min() is some(lowest) and highest - lowest > limit
-}
-
-// Whether the readings that another event affects meet those of the trigger's window.
-pub spec fn is_overlapped(trigger: Trigger, events: [Trigger], settings: Settings) -> Bool {
-  any event in events {
-    event != trigger
-      and event.position + settings.after >= trigger.position - settings.before
-      and event.position <= trigger.position + settings.after
-  }
 }

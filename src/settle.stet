@@ -23,17 +23,23 @@ pub inline fn through(
   proved require holds_windows(history, ledger, settings), fits_windows(averages, settings)
 
   claim terminates
-  claim fits_windows(averages, settings)
+
+  // The outcomes are the triggers up to `last`, and the rest are still waiting.
   claim (old ledger).waiting() == result.map(outcome => outcome.trigger) + ledger.waiting()
   claim every outcome in result { outcome.trigger.position <= last }
+  claim every waiting in ledger.waiting() { waiting.position > last }
+
+  // Each is judged by the rules, averaged if it's accepted, and counted.
   claim rules.are_judged(result, history.all, ledger.events, settings)
   claim averages_accepted(averages, old averages, result, history.all, settings)
   claim counts_outcomes(ledger, old ledger, result)
-  claim every waiting in ledger.waiting() { waiting.position > last }
+
+  // What an Averager needs to restore its own claims.
+  claim fits_windows(averages, settings)
+  claim keeps_counts(ledger, averages, old ledger, old averages)
   claim ledger.events == (old ledger).events
   claim ledger.latest_closed == (old ledger).latest_closed
     or (ledger.latest_closed else last) <= last
-  claim keeps_counts(ledger, averages, old ledger, old averages)
 
   var outcomes = List<Outcome>()
   while ledger.first_position() is some(position) and position <= last {
