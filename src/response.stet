@@ -156,6 +156,7 @@ fn recovery_time(points: [Point], band: F64, margin: Margin) -> Size? {
 
   var recovery: Size? = none
   for index in 1..points.size {
+    // It's the answer for a window that ends here.
     invariant is_recovery(recovery, points[..index], band, margin)
 
     point = points[index]

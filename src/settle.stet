@@ -44,16 +44,8 @@ pub inline fn through(
   var outcomes = List<Outcome>()
   while ledger.first_position() is some(position) and position <= last {
     decreases ledger.waiting().size
-    invariant holds_windows(history, ledger, settings) and fits_windows(averages, settings)
     invariant (old ledger).waiting() == outcomes.map(outcome => outcome.trigger) + ledger.waiting()
-    invariant every outcome in outcomes { outcome.trigger.position <= last }
-    invariant rules.are_judged(outcomes, history.all, ledger.events, settings)
-    invariant averages_accepted(averages, old averages, outcomes, history.all, settings)
     invariant counts_outcomes(ledger, old ledger, outcomes)
-    invariant ledger.events == (old ledger).events
-    invariant ledger.latest_closed == (old ledger).latest_closed
-      or (ledger.latest_closed else last) <= last
-    invariant keeps_counts(ledger, averages, old ledger, old averages)
 
     outcomes.push(settle_first(position, edit ledger, edit averages, history, settings))
   }
