@@ -10,6 +10,9 @@
   within a share of the peak's height, a tenth by default, and doesn't clearly leave again.
 - **Can a trigger's fate be looked up later?** No, since that would need a history that grows for
   ever. Each verdict is returned once, by the call that reaches it, and counts are kept by label.
+- **Which recording has an event that's reported after `finish()`, at a position before it?** Taken to
+  be the new one, as an event just before its start. It's rejected as `before_start`, and can overlap
+  the new recording's first windows, since losing a window is safer than averaging a disturbed one.
 
 ## Rules that must always hold
 1. Each of my triggers is exactly one of accepted, pending, or rejected with a reason. None is lost
@@ -23,7 +26,7 @@
 
 ## Other rules that a user would notice
 - Readings after `finish()` are a new recording. Its windows join the same averages and its positions
-  carry on, but no window spans the two, and the earlier one's triggers overlap nothing in it.
+  carry on, but no window spans the two, and triggers reported before it overlap nothing in it.
 - A rejected trigger still counts as an event that overlaps its neighbors. A duplicate doesn't.
 - A verdict is final. An event that's reported more than `grace` readings late may miss a window that
   it overlapped.
@@ -31,4 +34,5 @@
 - Labels are compared exactly as they're written.
 - Of equal peaks, the earliest is taken. If the furthest point doesn't stand out, there's no peak,
   even when a smaller one does.
-- Where all the windows agree exactly, the standard error is 0, and any mean but 0 stands out.
+- Where all the windows agree exactly, the standard error is 0, and any mean but 0 stands out by
+  any finite margin. Nothing stands out by an infinite one.

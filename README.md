@@ -100,24 +100,39 @@ each label. A billion readings with over a million triggers took 12 seconds, in 
 
 ## What's proved, and what's tested
 Proved, for calls that return:
-- Each trigger is counted once under its label, and a label's accepted, pending and rejected counts
-  add up to its triggers. The pending count is the number that really are waiting, which is 0 after
-  `finish()`, and the counts by reason add up to the rejected count.
-- A response's count is its label's number of accepted triggers. Adding a window to an average
-  updates every offset, once.
-- Rejecting a pending trigger changes no average, and accepting one changes no other label's. An
-  accepted window has all of its readings, and none is missing or infinite.
-- A reported peak is a point of the response that's beyond the margin, and no point from the trigger
-  on is further from the level.
-- The history never holds more readings than its capacity, and holds the latest ones in order.
+- **Every trigger is accounted for.** Each is counted once under its label, and a label's accepted,
+  pending and rejected counts add up to its triggers. The pending count is the number that really
+  are waiting, which is 0 after `finish()`. The other counts, including those by reason, follow the
+  verdicts that you were given.
+- **You're told each outcome once, on time.** `add`, `add_missing`, `add_all` and `finish` return just
+  the triggers that stopped being pending, in order of position and then of label. None waits beyond
+  its window and the grace period, and only `finish` ends a wait early.
+- **A trigger is rejected just when the table above says so,** for the first reason that applies. So an
+  accepted window is whole, finite and within `max_swing`. Unless you allow overlap, no other event
+  reaches into it, of those reported in its recording by the time of its verdict.
+- **Only accepted windows reach an average.** Each of those calls gives a label's average the window
+  around each trigger that it accepted for that label, less the window's level, and nothing else. If
+  it accepted none, that average is exactly as it was. `trigger` changes no average.
+- **A response has one point for each offset,** made from that offset of every accepted window. Its
+  count is the label's number of accepted triggers, and each standard error is its point's spread
+  over the square root of that count.
+- **The peak** is the earliest of the points furthest from the level, from the trigger on, and its
+  delay is that point's offset. It's reported just when it's beyond the margin. Its recovery time is
+  the least that fits the description above, and is none only if none does.
+- **The history** never holds more than `before + 1 + after + grace` readings, and never lets go of a
+  reading that a pending trigger's window needs.
+
+It's also proved that no index or integer arithmetic inside the package can panic, unless a count of
+readings or triggers passes 2^56. Nothing limits the memory that labels and pending triggers take.
 
 Only tested:
-- Which verdict and reason a trigger gets and when, the outcomes that calls return, the lining up of
-  windows, and the arithmetic of levels, means, spreads and standard errors. These are compared with
-  a model that keeps everything, on random streams.
-- Recovery times, by examples.
+- That the floating-point formulas give accurate levels, means and spreads. The proofs say which
+  readings go into them, and stop there. They're compared with textbook formulas in a model that
+  keeps everything, on random streams, and tried on huge and tiny values. That model checks the
+  verdicts, counts, peaks and recovery times too.
+- That, after rounding, no two readings of a window differ by more than its highest and lowest do.
+- The list that `labels()` returns.
 
-Checked at run time, where a failure would be a panic: that the history still holds a pending
-trigger's window when it's judged, and that settings and margins are in range. For a number from
-outside, use `Length.of`, `Size.of`, `Positive.of`, `Margin.of` or `Share.of`, which return none
-instead.
+Checked at run time, where a failure would be a panic: that the settings, margins and shares that you
+pass are in range. For a number from outside, use `Length.of`, `Size.of`, `Positive.of`, `Margin.of` or
+`Share.of`, which return none instead.
