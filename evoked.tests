@@ -166,6 +166,22 @@ test "an event that's reported within the grace period still disturbs an earlier
   expect verdicts(averager.add(0.0)) == [:rejected(:overlapped)]
 }
 
+test "triggers that are late, but in time, don't pass one event's response off as another's" {
+  // The door does nothing, and the valve that follows it makes a spike.
+  var averager = Averager(short)
+  for _ in 0..3 {
+    door = averager.position() + 2
+    averager.add_zeros(3)
+    expect averager.trigger("door", door) == :pending
+    averager.add_all([0.0, 9.0])
+    expect averager.trigger("valve", door + 2) == :pending
+    averager.add_zeros(5)
+  }
+
+  expect averager.response("door")?.peak(5.0) is none
+  expect averager.tally("door").rejected_for(:overlapped) == 3
+}
+
 test "a trigger that's reported twice is averaged once, and doesn't disturb itself" {
   var averager = Averager(short)
   averager.trigger("door", 2)
