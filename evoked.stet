@@ -60,7 +60,8 @@ pub type Averager {
 
   // A trigger at a closed position would be refused, so none can join the queue behind one.
   claim if @ledger.latest_closed is some(latest) {
-    latest - @settings.before < @recording_start or rules.is_due(latest, @history.end, @settings)
+    latest - @settings.before < @recording_start
+      or rules.is_too_late(latest, @history.end, @settings)
   }
 
 pub fn Averager.new(settings: Settings) -> Averager {
@@ -88,7 +89,7 @@ pub fn Averager.trigger(edit self, label: Str, position: Int) -> ignorable Admis
   spec reported = Trigger { position, label }
   claim if position - @settings.before < @recording_start {
     result == :rejected(:before_start)
-  } else if rules.is_due(position, @position(), @settings) {
+  } else if rules.is_too_late(position, @position(), @settings) {
     result == :rejected(:too_late)
   } else if (old @ledger).waiting().has(reported) {
     result == :rejected(:duplicate)
@@ -233,14 +234,23 @@ fn Averager.refusal(self, position: Int) -> Reason? {
   none
 }
 
-// These readings were added to the same recording, and no trigger was settled before it was due.
+// These readings were added to the same recording, and no trigger was settled too soon.
 spec fn appends(now: Averager, was: Averager, readings: [F64], outcomes: [Outcome]) -> Bool {
   identical(now.history.all, was.history.all + readings)
     and now.recording_start == was.recording_start
     and now.ledger.events == was.ledger.events
     and every outcome in outcomes {
       rules.is_due(outcome.trigger.position, now.position(), now.settings)
+        and is_out_of_reach(outcome.trigger, now.position(), now.settings)
     }
+}
+
+// No event that can still be reported in time would have spoiled this trigger's window.
+spec fn is_out_of_reach(judged: Trigger, reading_count: Int, settings: Settings) -> Bool {
+  settings.allows_overlap or every event: Trigger {
+    rules.is_too_late(event.position, reading_count, settings)
+      or not rules.is_overlapped(judged, [event], settings)
+  }
 }
 
 // What every call that returns outcomes promises of them.

@@ -6,6 +6,11 @@ import ./trigger { Outcome, Trigger, Verdict }
 
 part proofs/rules
 
+// Whether it's too late to report a trigger, once there have been this many readings.
+pub spec fn is_too_late(position: Int, reading_count: Int, settings: Settings) -> Bool {
+  reading_count - position > settings.after + settings.grace
+}
+
 // Whether a trigger's wait is over, once there have been this many readings.
 pub spec fn is_due(position: Int, reading_count: Int, settings: Settings) -> Bool {
   position + settings.after + settings.grace < reading_count
