@@ -4,6 +4,9 @@
 - **What makes an occurrence "disturbed"?** Taken to be a swing larger than a limit that the user
   chooses, or another event's response reaching into the window. Overlap is rejected unless the
   user allows it, since a blend of two responses looks just like a clean one.
+- **Should a verdict wait for late triggers?** Taken to be yes, unless overlap is allowed: it comes
+  `after + grace` readings after its window ends. A sooner one can average a disturbed window. The
+  alternative is a prompt verdict, and a rule that triggers may only be `grace` readings late.
 - **Is "delay" the time to the response's onset, or to its peak?** Taken to be the peak, which
   needs no second threshold.
 - **Where does "recovery time" start and end?** Taken to run from the peak until the mean is back
@@ -18,7 +21,8 @@
 1. Each of my triggers is exactly one of accepted, pending, or rejected with a reason. None is lost
    or counted twice.
 2. A window counts whole or not at all, so every offset has the same count.
-3. An incomplete or disturbed window never touches my average.
+3. An incomplete or disturbed window never touches my average, so long as I report each event in
+   time, which is at most `after + grace` readings late.
 4. A label's response is the mean and spread of its own accepted windows, each lined up on its
    trigger, less the level before that trigger.
 5. I'm told of a peak only when it stands out from its standard error by the margin that I chose.
@@ -28,8 +32,8 @@
 - Readings after `finish()` are a new recording. Its windows join the same averages and its positions
   carry on, but no window spans the two, and triggers reported before it overlap nothing in it.
 - A rejected trigger still counts as an event that overlaps its neighbors. A duplicate doesn't.
-- A verdict is final. An event that's reported more than `grace` readings late may miss a window that
-  it overlapped.
+- A second report of a pending trigger is `too_late`, and not `duplicate`, once it's too late. The
+  first stays pending, and isn't disturbed by it.
 - Outcomes come in order of position, and then of label.
 - Labels are compared exactly as they're written.
 - Of equal peaks, the earliest is taken. If the furthest point doesn't stand out, there's no peak,

@@ -43,7 +43,13 @@ which it happened, so for a timestamp, divide the time since the first reading b
 `position()` is the next reading's number. Delays and recovery times are in readings too.
 
 Triggers can come in any order, and as early as you like. **With recorded data, give the triggers
-first.** In a live stream, a trigger can be up to `after + grace` readings behind `position()`.
+first.** In a live stream, a trigger can be up to `after + grace` readings behind `position()`, and
+you get the same answers as if it had been on time. To allow for that, a verdict comes
+`after + grace` readings after its window ends, or just `grace` if you allow overlap. **Call
+`finish()` when the data ends,** or the last windows will still be pending.
+
+If you see `too_late`, raise `grace`. A window that such an event disturbed may already have been
+accepted, and a verdict is final.
 
 | Setting | Meaning |
 |-|-|
@@ -95,8 +101,9 @@ is how often normal noise alone gave a peak, in 4,000 trials with `before: 20, a
 | 300 | 14% | 0.4% | 0% |
 
 ## Memory and speed
-It holds `before + 1 + after + grace` readings, the pending triggers, and one average and tally for
-each label. A billion readings with over a million triggers took 12 seconds, in under 1 MB.
+It holds `before + 1 + 2 * after + grace` readings (`after` fewer if you allow overlap), the pending
+triggers, and one average and tally for each label. A billion readings with over a million triggers
+took 12 seconds, in under 1 MB.
 
 ## What's proved, and what's tested
 Proved, for calls that return:
@@ -105,11 +112,12 @@ Proved, for calls that return:
   are waiting, which is 0 after `finish()`. The other counts, including those by reason, follow the
   verdicts that you were given.
 - **You're told each outcome once, on time.** `add`, `add_missing`, `add_all` and `finish` return just
-  the triggers that stopped being pending, in order of position and then of label. None waits beyond
-  its window and the grace period, and only `finish` ends a wait early.
+  the triggers that stopped being pending, in order of position and then of label. None waits longer
+  than is said above, and only `finish` ends a wait early.
 - **A trigger is rejected just when the table above says so,** for the first reason that applies. So an
   accepted window is whole, finite and within `max_swing`. Unless you allow overlap, no other event
-  reaches into it, of those reported in its recording by the time of its verdict.
+  reaches into it, of those reported in its recording by the time of its verdict. Only `finish` gives
+  a verdict while such an event could still be reported in time.
 - **Only accepted windows reach an average.** Each of those calls gives a label's average the window
   around each trigger that it accepted for that label, less the window's level, and nothing else. If
   it accepted none, that average is exactly as it was. `trigger` changes no average.
@@ -119,8 +127,8 @@ Proved, for calls that return:
 - **The peak** is the earliest of the points furthest from the level, from the trigger on, and its
   delay is that point's offset. It's reported just when it's beyond the margin. Its recovery time is
   the least that fits the description above, and is none only if none does.
-- **The history** never holds more than `before + 1 + after + grace` readings, and never lets go of a
-  reading that a pending trigger's window needs.
+- **The history** never holds more readings than is said above, and never lets go of one that
+  a pending trigger's window needs.
 
 It's also proved that no index or integer arithmetic inside the package can panic, unless a count of
 readings or triggers passes 2^56. Nothing limits the memory that labels and pending triggers take.

@@ -49,8 +49,13 @@ pub type Averager {
 
   claim settle.fits_windows(@averages, @settings)
 
-  // The history is no longer than one window and its grace period.
-  claim @history.capacity == @settings.before + 1 + @settings.after + @settings.grace
+  // The history is no longer than one window and the wait for late triggers.
+  claim @history.capacity
+    == @settings.before
+      + 1
+      + @settings.after
+      + @settings.grace
+      + if @settings.allows_overlap { 0 } else { @settings.after }
 
   // No trigger is left waiting once it's due, so the history still holds the start of its window.
   claim every waiting in @ledger.waiting() {
@@ -58,7 +63,7 @@ pub type Averager {
       and not rules.is_due(waiting.position, @history.end, @settings)
   }
 
-  // A trigger at a closed position would be refused, so none can join the queue behind one.
+  // A trigger at a closed position would be refused, so none can join the queue at or before one.
   claim if @ledger.latest_closed is some(latest) {
     latest - @settings.before < @recording_start
       or rules.is_too_late(latest, @history.end, @settings)
@@ -70,7 +75,7 @@ pub fn Averager.new(settings: Settings) -> Averager {
   claim result.position() == 0 and result.recording_start == 0 and result.ledger.events.size == 0
   claim every label: Text { result.tally(label).triggers == 0 }
 
-  history = History(settings.width() + settings.grace)
+  history = History(settings.before + 1 + verdict_delay(settings))
   Averager { settings, history, recording_start: 0, ledger: Ledger(), averages: Map() }
 }
 
@@ -225,12 +230,21 @@ pub fn Averager.pending(self) -> List<Trigger> {
   @ledger.pending()
 }
 
+// How far behind `position()` a trigger may be when it's reported.
+fn max_lateness(settings: Settings) -> Int { settings.after + settings.grace }
+
+// How many readings follow a trigger's own before its verdict. An event at the end of its window
+// would overlap it, so where that matters, it waits until it's too late to report one.
+fn verdict_delay(settings: Settings) -> Int {
+  max_lateness(settings) + if settings.allows_overlap { 0 } else { settings.after }
+}
+
 // The wait is over for a trigger at this position or an earlier one.
-fn Averager.last_due(self) -> Int { @history.end - 1 - @settings.after - @settings.grace }
+fn Averager.last_due(self) -> Int { @history.end - 1 - verdict_delay(@settings) }
 
 fn Averager.refusal(self, position: Int) -> Reason? {
   if position < @recording_start + @settings.before { return :before_start }
-  if position <= @last_due() { return :too_late }
+  if position < @history.end - max_lateness(@settings) { return :too_late }
   none
 }
 

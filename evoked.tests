@@ -18,6 +18,7 @@ test "windows at different levels are lined up and averaged, by label" {
   averager.add_all([9.0, 11.0, 12.0, 14.0, 10.0])
   averager.add_all([5.0, 5.0, 4.0, 3.0, 2.0])
   averager.add_all([51.0, 49.0, 54.0, 58.0, 52.0])
+  averager.finish()
 
   expect averager.means("door") == [0.0, 0.0, 3.0, 6.0, 1.0]
   expect averager.means("valve") == [0.0, 0.0, -1.0, -2.0, -3.0]
@@ -25,11 +26,12 @@ test "windows at different levels are lined up and averaged, by label" {
   expect averager.labels() == ["door", "valve"]
 }
 
-test "a trigger is pending, and adds nothing, until its last reading" {
-  var averager = Averager(short)
+test "a trigger is pending, and adds nothing, until no reading or event can spoil its window" {
+  (allows_overlap, due_at) = each((true, 4), (false, 6))
+  var averager = Averager(Settings { ..short, allows_overlap })
   trigger = Trigger { position: 2, label: "door" }
   expect averager.trigger("door", 2) == :pending
-  expect averager.add_zeros(4).is_empty()
+  expect averager.add_zeros(due_at).is_empty()
   expect averager.pending() == [trigger] and averager.response("door") is none
 
   expect averager.add(0.0) == [Outcome { trigger, verdict: :accepted }]
@@ -46,6 +48,10 @@ test "a trigger can be reported until its window's last reading is added" {
   averager.add_all([1.0, 1.0, 1.0, 2.0, 3.0])
   expect averager.trigger("door", 3) == :pending
   averager.add(4.0)
+
+  // The first report is still pending, and this one doesn't count as its neighbor.
+  expect averager.trigger("door", 3) == :rejected(:too_late)
+  averager.add_zeros(2)
   expect averager.means("door") == [0.0, 0.0, 1.0, 2.0, 3.0]
   expect averager.trigger("door", 3) == :rejected(:too_late)
 }
@@ -67,7 +73,8 @@ test "a rejected window leaves the response as it was" {
 
   var second = [0.0, 0.0, 5.0, 5.0, 5.0]
   second[each(0..5)] = bad
-  expect verdicts(averager.add_all(second)) == [:rejected(reason)]
+  expect verdicts(averager.add_all(second)) == [:accepted]
+  expect verdicts(averager.add_zeros(2)) == [:rejected(reason)]
   expect averager.means("door") == [0.0, 0.0, 1.0, 2.0, 3.0]
   expect averager.response("door")?.count == 1
 }
@@ -76,15 +83,17 @@ test "a missing reading just outside a window doesn't spoil it" {
   var averager = Averager(short)
   averager.trigger("door", 3)
   averager.add_missing()
-  expect verdicts(averager.add_zeros(5)) == [:accepted]
-  expect averager.position() == 6
+  averager.add_zeros(5)
+  averager.add_missing()
+  expect verdicts(averager.add(0.0)) == [:accepted]
+  expect averager.position() == 8
 }
 
 test "grace lets a trigger be reported after its window has ended" {
   var averager = Averager(Settings { ..short, grace: 3 })
   averager.add_all([7.0, 1.0, 1.0, 2.0, 3.0, 4.0, 7.0, 7.0])
   expect averager.trigger("valve", 3) == :pending
-  expect verdicts(averager.add(7.0)) == [:accepted]
+  expect verdicts(averager.add_all([7.0, 7.0, 7.0])) == [:accepted]
   expect averager.means("valve") == [0.0, 0.0, 1.0, 2.0, 3.0]
   expect averager.trigger("valve", 3) == :rejected(:too_late)
 }
@@ -123,7 +132,7 @@ test "an event counts in the recording that it's reported in, even if it came ju
 
   averager.trigger("door", 7)
   expected: Verdict = if is_reported_late { :rejected(:overlapped) } else { :accepted }
-  expect verdicts(averager.add_zeros(5)) == [expected]
+  expect verdicts(averager.add_zeros(7)) == [expected]
 }
 
 test "a window is rejected if another event's response reaches into it" {
@@ -140,7 +149,7 @@ test "a window is rejected if another event's response reaches into it" {
   var averager = Averager(short)
   averager.trigger("valve", 2 + gap)
   averager.trigger("door", 2)
-  expect verdicts(averager.add_zeros(10)) == [first, second]
+  expect verdicts(averager.add_zeros(12)) == [first, second]
 }
 
 test "overlapping windows are each averaged whole, if that's allowed" {
@@ -155,7 +164,7 @@ test "an event whose own window was refused still disturbs the next" {
   var averager = Averager(short)
   expect averager.trigger("valve", 1) == :rejected(:before_start)
   averager.trigger("door", 5)
-  expect verdicts(averager.add_zeros(8)) == [:rejected(:overlapped)]
+  expect verdicts(averager.add_zeros(10)) == [:rejected(:overlapped)]
 }
 
 test "an event that's reported within the grace period still disturbs an earlier window" {
@@ -163,7 +172,18 @@ test "an event that's reported within the grace period still disturbs an earlier
   averager.trigger("door", 2)
   averager.add_zeros(7)
   averager.trigger("valve", 4)
-  expect verdicts(averager.add(0.0)) == [:rejected(:overlapped)]
+  expect verdicts(averager.add_zeros(3)) == [:rejected(:overlapped)]
+}
+
+test "an event that's reported too late disturbs a pending window, but undoes no verdict" {
+  (reading_count, accepted) = each((6, 0), (7, 1))
+  var averager = Averager(short)
+  averager.trigger("door", 2)
+  averager.add_zeros(reading_count)
+  expect averager.trigger("valve", 3) == :rejected(:too_late)
+  averager.finish()
+  expect averager.tally("door").accepted == accepted
+  expect averager.tally("door").rejected_for(:overlapped) == 1 - accepted
 }
 
 test "triggers that are late, but in time, don't pass one event's response off as another's" {
@@ -186,7 +206,7 @@ test "a trigger that's reported twice is averaged once, and doesn't disturb itse
   var averager = Averager(short)
   averager.trigger("door", 2)
   expect averager.trigger("door", 2) == :rejected(:duplicate)
-  expect verdicts(averager.add_zeros(5)) == [:accepted]
+  expect verdicts(averager.add_zeros(7)) == [:accepted]
 }
 
 test "the largest usable readings give a finite response" {
@@ -195,8 +215,8 @@ test "the largest usable readings give a finite response" {
   for round in 0..50 {
     sign = if round % 2 == 0 { 1.0 } else { -1.0 }
     averager.trigger("door", averager.position() + 2)
-    expect verdicts(averager.add_all([top, top, -top, top, -top].map(it => sign * it)))
-      == [:accepted]
+    averager.add_all([top, top, -top, top, -top].map(it => sign * it))
+    expect verdicts(averager.add_zeros(2)) == [:accepted]
   }
 
   response = averager.response("door") else panic("no window was accepted")

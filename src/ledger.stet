@@ -7,8 +7,8 @@ import ./trigger { Admission, Reason, Trigger, Verdict }
 pub type Ledger {
   queue: SortedMap<Trigger, ()>,
   tallies: Map<Text, Tally>,
-  // The latest position of a trigger that was refused or settled. By the claims below, that's all
-  // that needs to be remembered of those to notice an overlap.
+  // The latest position of a trigger that was refused or settled. That's all that needs to be
+  // remembered of those to notice an overlap, as `first_has_neighbor` claims.
   pub readonly latest_closed: Int? = none,
   // For proofs only: every trigger that was reported in this recording, whatever became of it.
   pub readonly events: ProofOnly<List<Trigger>> = proof_only([]),
@@ -20,10 +20,7 @@ pub type Ledger {
     (@tallies.get(label)?.pending else 0) == count_for(@queue.entries(), label)
   }
 
-  // Closed triggers all come at or before the pending ones.
-  claim every waiting in @waiting() {
-    @events.has(waiting) and (@latest_closed else waiting.position) <= waiting.position
-  }
+  claim every waiting in @waiting() { @events.has(waiting) }
 
   // `latest_closed` is the position of a closed trigger, and none of them comes after it.
   claim if @latest_closed is some(latest) {
@@ -37,12 +34,8 @@ pub fn Ledger.new() -> Ledger { Ledger { queue: SortedMap.new(), tallies: Map() 
 
 // Counts a new trigger, and queues it unless there's a reason to refuse it.
 pub fn Ledger.admit(edit self, trigger: Trigger, refusal: Reason?) -> Admission {
-  // Triggers are refused up to some position, and never beyond it.
-  proved require if refusal is none {
-    if @latest_closed is some(latest) { latest < trigger.position }
-  } else {
-    every waiting in @waiting() { trigger.position < waiting.position }
-  }
+  // A trigger that was closed never joins the queue again.
+  proved require if refusal is none and @latest_closed is some(latest) { latest < trigger.position }
 
   claim @events == old @events + [trigger]
 
@@ -62,9 +55,12 @@ pub fn Ledger.admit(edit self, trigger: Trigger, refusal: Reason?) -> Admission 
       == ((old self).waiting().has(other) or (other == trigger and result is :pending))
   }
 
-  // An event disturbs its neighbors even if its own window can't be used.
+  // An event disturbs its neighbors even if its own window can't be used. But a second report of a
+  // pending trigger is the same event, however late it comes.
   @events = proof_only(@events + [trigger])
-  if refusal is not none { note_closed(edit @latest_closed, trigger.position) }
+  if refusal is not none and not @queue.has(trigger) {
+    note_closed(edit @latest_closed, trigger.position)
+  }
 
   admission: Admission = match refusal {
     some(reason) => :rejected(reason)
@@ -111,6 +107,7 @@ pub fn Ledger.settle_first(edit self, verdict: Verdict) -> Trigger {
 // Whether any trigger but the earliest pending one is in low..=high, a range around that one.
 pub fn Ledger.first_has_neighbor(self, low: Int, high: Int) -> Bool {
   proved require @waiting().size > 0 and low <= @waiting()[0].position <= high
+  proved require (@latest_closed else high) <= high
 
   claim result == any event in @events { event != @waiting()[0] and low <= event.position <= high }
 

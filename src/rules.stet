@@ -13,7 +13,9 @@ pub spec fn is_too_late(position: Int, reading_count: Int, settings: Settings) -
 
 // Whether a trigger's wait is over, once there have been this many readings.
 pub spec fn is_due(position: Int, reading_count: Int, settings: Settings) -> Bool {
-  position + settings.after + settings.grace < reading_count
+  lateness = settings.after + settings.grace
+  if settings.allows_overlap { return position + lateness < reading_count }
+  position + settings.after + lateness < reading_count
 }
 
 // The verdict on a pending trigger, given all the readings and its recording's events so far.

@@ -13,8 +13,8 @@ pub data Settings {
   // An event is taken to affect its own reading and the next `after`. Unless this is true, a window
   // is rejected if any other event, of any label, affects one of its readings.
   allows_overlap: Bool = false,
-  // How many more readings a complete window is held for, so that triggers can be reported late.
-  // Every verdict is delayed by as many.
+  // A trigger can be reported up to `after` readings late, and this many more. Every verdict is
+  // delayed by as many more.
   grace: Size = 0,
 }
 

@@ -21,6 +21,7 @@ pub inline fn through(
   settings: Settings,
 ) -> List<Outcome> {
   proved require holds_windows(history, ledger, settings), fits_windows(averages, settings)
+  proved require sees_overlaps(ledger, settings)
 
   claim terminates
 
@@ -63,6 +64,7 @@ fn settle_first(
 ) -> Outcome {
   proved require ledger.first_position() == position
   proved require holds_windows(history, ledger, settings), fits_windows(averages, settings)
+  proved require sees_overlaps(ledger, settings)
 
   claim fits_windows(averages, settings)
   claim keeps_counts(ledger, averages, old ledger, old averages)
@@ -123,7 +125,7 @@ fn settle_first(
 
 // Whether another event affects the window of the earliest pending trigger, at this position.
 fn is_overlapped(position: Size, ledger: Ledger, settings: Settings) -> Bool {
-  proved require ledger.first_position() == position
+  proved require ledger.first_position() == position, sees_overlaps(ledger, settings)
 
   claim result == rules.is_overlapped(ledger.waiting()[0], ledger.events, settings)
 
@@ -193,6 +195,13 @@ spec fn keeps_counts(
 // No pending trigger's window has begun to leave the history.
 spec fn holds_windows(history: History, ledger: Ledger, settings: Settings) -> Bool {
   every waiting in ledger.waiting() { waiting.position - settings.before >= history.start() }
+}
+
+// No closed trigger is past the end of a pending one's window, where it would hide a nearer one.
+spec fn sees_overlaps(ledger: Ledger, settings: Settings) -> Bool {
+  every waiting in ledger.waiting() {
+    if ledger.latest_closed is some(latest) { latest <= waiting.position + settings.after }
+  }
 }
 
 // Every average has at least one window, and a place for each of a window's readings.

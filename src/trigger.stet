@@ -9,7 +9,7 @@ pub Trigger is Ordered
 // Why a trigger's window was left out of the average.
 pub table Reason    | description: Str {
   before_start      | "its window begins before the recording does"
-  too_late          | "it was reported after its window had been let go"
+  too_late          | "it was reported after its window and the grace period had passed"
   duplicate         | "the same label is already pending at that position"
   after_end         | "the recording ended before its window did"
   missing_reading   | "a reading in its window is missing"

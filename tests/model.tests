@@ -19,14 +19,20 @@ data Model {
   starts: List<Int> = [0],
 }
 
+fn Model.is_too_late(self, position: Int) -> Bool {
+  position + @settings.after + @settings.grace < @readings.size
+}
+
+// Unless overlap is allowed, a trigger waits for news of an event anywhere in its window.
 fn Model.has_waited_for(self, trigger: Trigger) -> Bool {
-  trigger.position + @settings.after + @settings.grace < @readings.size
+  @is_too_late(trigger.position)
+    and (@settings.allows_overlap or @is_too_late(trigger.position + @settings.after))
 }
 
 fn Model.report(edit self, trigger: Trigger) -> Admission {
   refusal: Reason? = if @starts.any(start => trigger.position - @settings.before < start) {
     :before_start
-  } else if @has_waited_for(trigger) {
+  } else if @is_too_late(trigger.position) {
     :too_late
   } else if @reports.any(other => other.trigger == trigger and other.verdict is none) {
     :duplicate
@@ -259,6 +265,7 @@ test "every short response has the plain version's peak, delay and recovery time
       }
     }
 
+    averager.finish()
     peak = averager.response("door")?.peak(1.5, 0.5)
     expected = plain_peak(points, 1.5, 0.5)
     expect (peak?.height, peak?.delay, peak?.recovery)
