@@ -110,7 +110,7 @@ Proved, for calls that return:
 - **Every trigger is accounted for.** Each is counted once under its label, and a label's accepted,
   pending and rejected counts add up to its triggers. The pending count is the number that really
   are waiting, which is 0 after `finish()`. The other counts, including those by reason, follow the
-  verdicts that you were given.
+  verdicts that you were given. `labels()` has each label once, in the order of first reports.
 - **You're told each outcome once, on time.** `add`, `add_missing`, `add_all` and `finish` return just
   the triggers that stopped being pending, in order of position and then of label. None waits longer
   than is said above, and only `finish` ends a wait early.
@@ -139,7 +139,6 @@ Only tested:
   keeps everything, on random streams, and tried on huge and tiny values. That model checks the
   verdicts, counts, peaks and recovery times too.
 - That, after rounding, no two readings of a window differ by more than its highest and lowest do.
-- The list that `labels()` returns.
 
 Checked at run time, where a failure would be a panic: that the settings, margins and shares that you
 pass are in range. For a number from outside, use `Length.of`, `Size.of`, `Positive.of`, `Margin.of` or

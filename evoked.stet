@@ -74,6 +74,7 @@ pub fn Averager.new(settings: Settings) -> Averager {
   claim identical(result.settings, settings)
   claim result.position() == 0 and result.recording_start == 0 and result.ledger.events.size == 0
   claim every label: Text { result.tally(label).triggers == 0 }
+  claim result.labels().size == 0
 
   history = History(settings.before + 1 + verdict_delay(settings))
   Averager { settings, history, recording_start: 0, ledger: Ledger(), averages: Map() }
@@ -115,6 +116,10 @@ pub fn Averager.trigger(edit self, label: Str, position: Int) -> ignorable Admis
           + if counted == label and result == :rejected(reason) { 1 } else { 0 }
     }
   }
+
+  // A new label goes at the end of the list, even if its trigger is refused.
+  spec known = (old self).labels()
+  claim @labels() == if known.has(reported.label) { known } else { known + [reported.label] }
 
   // It's an event even if it's refused, and it changes no reading or average.
   claim @ledger.events == (old @ledger).events + [reported]
@@ -270,6 +275,7 @@ spec fn is_out_of_reach(judged: Trigger, reading_count: Int, settings: Settings)
 // What every call that returns outcomes promises of them.
 spec fn settles(now: Averager, was: Averager, outcomes: [Outcome]) -> Bool {
   identical(now.settings, was.settings)
+    and now.labels() == was.labels()
     // They're just the triggers that stopped being pending, each once and in order.
     and was.ledger.waiting() == outcomes.map(outcome => outcome.trigger) + now.ledger.waiting()
     and rules.are_judged(outcomes, now.history.all, was.ledger.events, now.settings)

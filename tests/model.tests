@@ -199,6 +199,7 @@ fn compare_run(settings: Settings, seed: Int) -> Averager {
   }
 
   for label in labels { expect_same_response(averager, model, label) }
+  expect averager.labels() == Set.of(model.reports.map(report => report.trigger.label)).keys()
   averager
 }
 
