@@ -136,8 +136,8 @@ readings or triggers passes 2^56. Nothing limits the memory that labels and pend
 Only tested:
 - That the floating-point formulas give accurate levels, means and spreads. The proofs say which
   readings go into them, and stop there. They're compared with textbook formulas in a model that
-  keeps everything, on random streams, and tried on huge and tiny values. That model checks the
-  verdicts, counts, peaks and recovery times too.
+  keeps everything, on random streams, and with exact arithmetic at huge and tiny levels and scales.
+  That model checks the verdicts, counts, peaks and recovery times too.
 - That, after rounding, no two readings of a window differ by more than its highest and lowest do.
 
 Checked at run time, where a failure would be a panic: that the settings, margins and shares that you
