@@ -16,6 +16,13 @@
 - **Which recording has an event that's reported after `finish()`, at a position before it?** Taken to
   be the new one, as an event just before its start. It's rejected as `before_start`, and can overlap
   the new recording's first windows, since losing a window is safer than averaging a disturbed one.
+- **And one that's reported before `finish()`, at a position after it?** Taken to be the old one. It's
+  rejected as `after_end` and forgotten, so a new window around that position is accepted. The
+  alternative is to keep it as an event, which is safer if the new recording carries straight on.
+- **Should a trend be subtracted, as well as the level?** Taken to be no, as the spec names only the
+  level. So a steady drift can be reported as a peak.
+- **Should a peak allow for rounding?** Taken to be no, since a tolerance would be a made-up limit. So
+  rounding can break a tie between peaks, or be the peak itself where windows agree exactly.
 
 ## Rules that must always hold
 1. Each of my triggers is exactly one of accepted, pending, or rejected with a reason. None is lost
@@ -36,7 +43,7 @@
   first stays pending, and isn't disturbed by it.
 - Outcomes come in order of position, and then of label.
 - Labels are compared exactly as they're written.
-- Of equal peaks, the earliest is taken. If the furthest point doesn't stand out, there's no peak,
-  even when a smaller one does.
+- Of peaks whose computed means are equal, the earliest is taken. If the furthest point doesn't stand
+  out, there's no peak, even when a smaller one does.
 - Where all the windows agree exactly, the standard error is 0, and any mean but 0 stands out by
   any finite margin. Nothing stands out by an infinite one.

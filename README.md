@@ -46,7 +46,8 @@ Triggers can come in any order, and as early as you like. **With recorded data, 
 first.** In a live stream, a trigger can be up to `after + grace` readings behind `position()`, and
 you get the same answers as if it had been on time. To allow for that, a verdict comes
 `after + grace` readings after its window ends, or just `grace` if you allow overlap. **Call
-`finish()` when the data ends,** or the last windows will still be pending.
+`finish()` when the data ends,** or the last windows will still be pending. It also rejects and forgets
+triggers that are still to come, so give a further recording's triggers after it.
 
 If you see `too_late`, raise `grace`. A window that such an event disturbed may already have been
 accepted, and a verdict is final.
@@ -100,6 +101,12 @@ is how often normal noise alone gave a peak, in 4,000 trials with `before: 20, a
 | 30 | 21% | 1.6% | 0.05% |
 | 300 | 14% | 0.4% | 0% |
 
+Only a level is subtracted, so **a steady drift can pass for a peak** near the window's end. If the
+points before the trigger slope too, remove the trend from your readings first.
+
+Means are compared as they're computed, rounding and all. So of two that are equal on paper, either
+may be the peak, and windows with no noise can give a peak that's only a rounding error, like 1e-17.
+
 ## Memory and speed
 It holds `before + 1 + 2 * after + grace` readings (`after` fewer if you allow overlap), the pending
 triggers, and one average and tally for each label. A billion readings with over a million triggers
@@ -126,7 +133,8 @@ Proved, for calls that return:
   over the square root of that count.
 - **The peak** is the earliest of the points furthest from the level, from the trigger on, and its
   delay is that point's offset. It's reported just when it's beyond the margin. Its recovery time is
-  the least that fits the description above, and is none only if none does.
+  the least that fits the description above, and is none only if none does. All of that is about the
+  means as computed, and not their exact values.
 - **The history** never holds more readings than is said above, and never lets go of one that
   a pending trigger's window needs.
 
@@ -142,4 +150,5 @@ Only tested:
 
 Checked at run time, where a failure would be a panic: that the settings, margins and shares that you
 pass are in range. For a number from outside, use `Length.of`, `Size.of`, `Positive.of`, `Margin.of` or
-`Share.of`, which return none instead.
+`Share.of`, which return none instead. Handle that none, as in `Positive.of(limit) else fail …`, since
+`max_swing` would take it to mean no limit.
