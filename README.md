@@ -146,6 +146,7 @@ Only tested:
   readings go into them, and stop there. They're compared with textbook formulas in a model that
   keeps everything, on random streams, and with exact arithmetic at huge and tiny levels and scales.
   That model checks the verdicts, counts, peaks and recovery times too.
+- That a live stream whose triggers are late, but in time, gives the same answers as a recording of it.
 - That, after rounding, no two readings of a window differ by more than its highest and lowest do.
 
 Checked at run time, where a failure would be a panic: that the settings, margins and shares that you
