@@ -8,8 +8,9 @@ pub module
 // A panic would be in the user's program, so every index, sum and `require` has to be proved.
 must only panic explicitly
 
-import ./src/average { Average, mean_of, spread_of }
+import ./src/average { mean_of, spread_of }
 import ./src/history { History }
+import ./src/label_average { LabelAverage }
 import ./src/ledger { Ledger }
 import ./src/response
 import ./src/rules
@@ -40,11 +41,11 @@ pub type Averager {
   // The position of the current recording's first reading.
   recording_start: Size,
   ledger: Ledger,
-  averages: Map<Text, Average>,
+  averages: Map<Text, LabelAverage>,
 }
   // A label's average is made of exactly as many windows as it has accepted triggers.
   claim every label: Text {
-    (@averages.get(label)?.count else 0) == @ledger.tally(label).accepted
+    (@averages.get(label)?.count() else 0) == @ledger.tally(label).accepted
   }
 
   claim settle.fits_windows(@averages, @settings)
@@ -210,14 +211,25 @@ pub fn Averager.response(self, label: Str) -> Response? {
 
   // There's a point for each offset, made of all the label's accepted windows at that offset.
   spec windows = settle.windows_of(@averages, label)
+  spec values = rules.point_values(windows, @settings)
   claim if result is some(found) {
     found.count == windows.size
       and found.points.size == @settings.before + 1 + @settings.after
       and every index, point in found.points {
         point.offset == index - @settings.before
-          and identical(point.mean, mean_of(windows, index, found.count))
-          and identical(point.spread, spread_of(windows, index, found.count))
+          and identical(point.mean, mean_of(values, index, found.count))
+          and identical(point.spread, spread_of(values, index, found.count))
       }
+  }
+
+  // The rounding limit comes from the largest reading in those same windows.
+  claim if result is some(found) {
+    @averages.get(label) is some(average)
+      and rules.is_magnitude(average.magnitude, windows)
+      and identical(
+        found.rounding_limit,
+        rules.rounding_limit(average.magnitude, found.points.size),
+      )
   }
 
   response.of(try @averages.get(label), @settings.before)

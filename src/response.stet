@@ -1,6 +1,8 @@
 // The typical response to one label's triggers, as it stood when it was asked for.
 
-import ./average { Average, mean_of, spread_of }
+import ./average { mean_of, spread_of }
+import ./label_average { LabelAverage }
+import ./rules
 
 // The response at one offset, which is a number of readings from the trigger.
 pub data Point {
@@ -11,6 +13,8 @@ pub data Point {
   spread: F64?,
   // How uncertain the mean is: the spread over the square root of the count.
   standard_error: F64?,
+  // Whether the mean isn't 0, but is within its response's `rounding_limit`.
+  may_be_rounding: Bool = false,
 }
 
 // A number of standard errors.
@@ -19,11 +23,12 @@ pub type Margin = F64 where it >= 0.0
 // A part of a peak's height.
 pub type Share = F64 where 0.0 <= it < 1.0
 
-// Whether the mean is further from the level than this many standard errors.
+// Whether the mean is further from the level than this many standard errors, and than rounding
+// alone could put it.
 pub fn Point.stands_out(self, margin: Margin) -> Bool {
   claim result == is_beyond(self, margin)
 
-  @standard_error is some(error) and @mean.abs() > margin * error
+  not @may_be_rounding and @standard_error is some(error) and @mean.abs() > margin * error
 }
 
 pub data Peak {
@@ -42,6 +47,8 @@ pub type Response {
   pub readonly count: Size,
   // One point for each offset, from -before to after.
   pub readonly points: List<Point>,
+  // A mean of this size or less could be only rounding error, so it never stands out.
+  pub readonly rounding_limit: F64,
   before: Size,
 } where before < points.size
   claim every index, point in @points { point.offset == index - @before }
@@ -56,23 +63,46 @@ pub type Response {
     }
   }
 
-pub fn of(average: Average, before: Size) -> Response {
-  require before < average.width()
-
-  claim result.count == average.count and result.points.size == average.width()
-  claim every index, point in result.points {
-    point.offset == index - before
-      and identical(point.mean, mean_of(average.windows, index, average.count))
-      and identical(point.spread, spread_of(average.windows, index, average.count))
+  claim every point in @points {
+    point.may_be_rounding == rules.is_only_rounding(point.mean, @rounding_limit)
   }
 
-  points = List.filled_by(average.width(), index => {
-    spread = average.spread(index)
-    standard_error = spread.map(known => known / F64(average.count).sqrt())
-    Point { offset: index - before, mean: average.mean(index), spread, standard_error }
+pub fn of(average: LabelAverage, before: Size) -> Response {
+  require before < average.points.width()
+
+  claim result.count == average.count() and result.points.size == average.points.width()
+  claim every index, point in result.points {
+    point.offset == index - before
+      and identical(point.mean, mean_of(average.points.windows, index, result.count))
+      and identical(point.spread, spread_of(average.points.windows, index, result.count))
+  }
+
+  claim identical(
+    result.rounding_limit,
+    rules.rounding_limit(average.magnitude, result.points.size),
+  )
+
+  count = average.count()
+  limit = rounding_limit(average.magnitude, average.points.width())
+  points = List.filled_by(average.points.width(), index => {
+    (mean, spread) = (average.points.mean(index), average.points.spread(index))
+    Point {
+      offset: index - before,
+      mean,
+      spread,
+      standard_error: spread.map(known => known / F64(count).sqrt()),
+      may_be_rounding: mean != 0.0 and mean.abs() <= limit,
+    }
   })
 
-  Response { count: average.count, points, before }
+  Response { count, points, rounding_limit: limit, before }
+}
+
+// Each reading, and each step of a sum over a window, can be off by about 1e-16 of the magnitude.
+// Those errors add up along the window, so the limit grows with its width. Below the smallest
+// normal number, they stop shrinking with the readings.
+fn rounding_limit(magnitude: F64, width: Size) -> F64 {
+  4e-15 * F64(width) * max(magnitude, F64.smallest_normal())
 }
 
 // Returns the point at an offset, or none if that's outside the window.
@@ -87,12 +117,13 @@ pub fn Response.at(self, offset: Int) -> Point? {
 // tie. Returns none unless that point stands out by the margin, which takes at least two windows.
 // The response is over once the mean is back within `recovered_within` of the peak's height.
 pub fn Response.peak(self, margin: Margin, recovered_within: Share = 0.1) -> Peak? {
-  // A peak is one of the response's own points, and it's beyond the margin.
+  // A peak is one of the response's own points, and it's beyond the margin and rounding.
   claim if result is some(peak) {
     @before + peak.delay < @points.size
       and identical(peak.height, @points[@before + peak.delay].mean)
       and identical(some(peak.standard_error), @points[@before + peak.delay].standard_error)
       and peak.height.abs() > margin * peak.standard_error
+      and not rules.is_only_rounding(peak.height, @rounding_limit)
   }
 
   // Nothing from the trigger on is further from the level.
@@ -171,7 +202,9 @@ fn recovery_time(points: [Point], band: F64, margin: Margin) -> Size? {
 }
 
 spec fn is_beyond(point: Point, margin: F64) -> Bool {
-  point.standard_error is some(error) and point.mean.abs() > margin * error
+  point.standard_error is some(error)
+    and point.mean.abs() > margin * error
+    and not point.may_be_rounding
 }
 
 // No point is further from the level than the one at `top`, and no earlier one is as far.

@@ -1,7 +1,10 @@
+import ./settings { Settings }
+
 // The first value of each window is its only one before the trigger.
 fn response_to(windows: [List<F64>]) -> Response {
-  var average = Average(windows[0].size)
-  for window in windows { average.add(window) }
+  settings = Settings { before: 1, after: windows[0].size - 2 }
+  var average = LabelAverage(settings.width())
+  for window in windows { average.add(window, settings) }
   of(average, 1)
 }
 
@@ -29,7 +32,7 @@ fn response_with(means: [F64], error: F64, baseline: F64 = 0.0) -> Response {
     Point { offset: index - 1, mean: all[index], spread: 2.0 * error, standard_error: error }
   })
 
-  Response { count: 4, points, before: 1 }
+  Response { count: 4, points, rounding_limit: 0.0, before: 1 }
 }
 
 test "the peak is the furthest point from the level, up or down" {
@@ -92,7 +95,7 @@ test "a response is over within a tenth of its peak, unless another share is cho
   expect response_with([100.0, 10.01, 10.0, 9.99], 0.1).peak(3.0)?.recovery == 2
 }
 
-test "where the windows agree exactly, any mean but 0 stands out by any finite margin" {
+test "where the windows agree exactly, a mean beyond rounding stands out by any finite margin" {
   response = response_to([[0.0, 1e-300], [0.0, 1e-300]])
   expect response.peak(each(0.0, F64.max_value()))?.standard_error == 0.0
   expect response.peak(F64.infinity()) is none

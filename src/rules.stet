@@ -87,18 +87,29 @@ pub spec fn accepted_windows(
   last = outcomes.last() else return []
   earlier = accepted_windows(outcomes[..outcomes.size - 1], label, readings, settings)
   if not accepts(last, label) { return earlier }
-  earlier + [leveled_window(last.trigger.position, readings, settings)]
+  earlier + [window_at(last.trigger.position, readings, settings)]
 }
 
 pub spec fn accepts(outcome: Outcome, label: Str) -> Bool {
   outcome.trigger.label == label and outcome.verdict is :accepted
 }
 
-// The readings around a position, less their level. There are none unless they're all there.
-pub spec fn leveled_window(position: Int, readings: [F64], settings: Settings) -> List<F64> {
+// The readings around a position. There are none unless they're all there.
+pub spec fn window_at(position: Int, readings: [F64], settings: Settings) -> List<F64> {
   (from, to) = (position - settings.before, position + settings.after + 1)
   if from < 0 or to > readings.size { return [] }
-  less_level(readings[from..to], settings.before)
+  readings[from..to]
+}
+
+// What each window gives its label's points.
+pub spec fn point_values(windows: [List<F64>], settings: Settings) -> [List<F64>] {
+  windows.map(window => less_baseline(window, settings))
+}
+
+// A whole window, less its level.
+pub spec fn less_baseline(window: [F64], settings: Settings) -> List<F64> {
+  if window.size < settings.before { return [] }
+  less_level(window, settings.before)
 }
 
 // Each reading less the mean of the first `before`, with both measured from the first reading.
@@ -110,3 +121,20 @@ pub spec fn less_level(window: [F64], before: Length) -> List<F64> {
   level = window[..before].sum(reading => reading - window[0]) / F64(before)
   window.map(reading => (reading - window[0]) - level)
 }
+
+// Whether this is the size of the largest reading in any of the windows, or 0 if there are none.
+pub spec fn is_magnitude(magnitude: F64, windows: [List<F64>]) -> Bool {
+  (every window in windows {
+    every reading in window { not (reading.abs() > magnitude) }
+  })
+    and (magnitude == 0.0 or any window in windows {
+      any reading in window { reading.abs() == magnitude }
+    })
+}
+
+// The limit that README.md gives, for windows of this width and magnitude.
+pub spec fn rounding_limit(magnitude: F64, width: Size) -> F64 {
+  4e-15 * F64(width) * max(magnitude, F64.smallest_normal())
+}
+
+pub spec fn is_only_rounding(mean: F64, limit: F64) -> Bool { mean != 0.0 and mean.abs() <= limit }

@@ -3,8 +3,8 @@
 // These functions take an Averager's fields one by one, since its claims don't hold while some of
 // its triggers are due.
 
-import ./average { Average }
 import ./history { History }
+import ./label_average { LabelAverage }
 import ./ledger { Ledger }
 import ./rules
 import ./settings { Settings }
@@ -16,7 +16,7 @@ import ./window
 pub inline fn through(
   last: Int,
   edit ledger: Ledger,
-  edit averages: Map<Text, Average>,
+  edit averages: Map<Text, LabelAverage>,
   history: History,
   settings: Settings,
 ) -> List<Outcome> {
@@ -58,7 +58,7 @@ pub inline fn through(
 fn settle_first(
   position: Int,
   edit ledger: Ledger,
-  edit averages: Map<Text, Average>,
+  edit averages: Map<Text, LabelAverage>,
   history: History,
   settings: Settings,
 ) -> Outcome {
@@ -79,12 +79,12 @@ fn settle_first(
     other == result.trigger.label or identical(averages.get(other), (old averages).get(other))
   }
 
-  // It's this window, less its level, that reaches the average.
+  // It's this window that reaches the average.
   claim if result.verdict is :accepted {
     identical(
       windows_of(averages, result.trigger.label),
       windows_of(old averages, result.trigger.label)
-        + [rules.leveled_window(position, history.all, settings)],
+        + [rules.window_at(position, history.all, settings)],
     )
   }
 
@@ -118,8 +118,8 @@ fn settle_first(
   }
 
   accepted = ledger.settle_first(:accepted)
-  edit average = averages.get_or_insert_by(accepted.label, () => Average(readings.size))
-  average.add(window.without_level(readings, settings.before))
+  edit average = averages.get_or_insert_by(accepted.label, () => LabelAverage(readings.size))
+  average.add(readings, settings)
   Outcome { trigger: accepted, verdict: :accepted }
 }
 
@@ -142,8 +142,8 @@ fn reject_first(edit ledger: Ledger, reason: Reason) -> Outcome {
 // Each label's average has gained the windows of its accepted outcomes. If there are none, it's
 // just as it was.
 pub spec fn averages_accepted(
-  now: Map<Text, Average>,
-  was: Map<Text, Average>,
+  now: Map<Text, LabelAverage>,
+  was: Map<Text, LabelAverage>,
   outcomes: [Outcome],
   readings: [F64],
   settings: Settings,
@@ -158,7 +158,7 @@ pub spec fn averages_accepted(
   }
 }
 
-pub spec fn windows_of(averages: Map<Text, Average>, label: Str) -> [List<F64>] {
+pub spec fn windows_of(averages: Map<Text, LabelAverage>, label: Str) -> [List<F64>] {
   if averages.get(label) is some(average) { average.windows } else { [] }
 }
 
@@ -182,12 +182,12 @@ spec fn count_with(outcomes: [Outcome], label: Str, verdict: Verdict) -> Int {
 // Each label's average has gained a window for each trigger that was accepted.
 spec fn keeps_counts(
   ledger: Ledger,
-  averages: Map<Text, Average>,
+  averages: Map<Text, LabelAverage>,
   old_ledger: Ledger,
-  old_averages: Map<Text, Average>,
+  old_averages: Map<Text, LabelAverage>,
 ) -> Bool {
   every label: Text {
-    (averages.get(label)?.count else 0) - (old_averages.get(label)?.count else 0)
+    (averages.get(label)?.count() else 0) - (old_averages.get(label)?.count() else 0)
       == ledger.tally(label).accepted - old_ledger.tally(label).accepted
   }
 }
@@ -204,11 +204,9 @@ spec fn sees_overlaps(ledger: Ledger, settings: Settings) -> Bool {
   }
 }
 
-// Every average has at least one window, and a place for each of a window's readings.
-pub spec fn fits_windows(averages: Map<Text, Average>, settings: Settings) -> Bool {
+// Every average has at least one window, and was made with these settings.
+pub spec fn fits_windows(averages: Map<Text, LabelAverage>, settings: Settings) -> Bool {
   every label: Text {
-    if averages.get(label) is some(average) {
-      average.count > 0 and average.width() == settings.before + 1 + settings.after
-    }
+    if averages.get(label) is some(average) { average.count() > 0 and average.follows(settings) }
   }
 }

@@ -103,7 +103,9 @@ fn plain_peak(points: [Point], margin: F64, share: F64) -> Peak? {
 }
 
 fn is_significant(point: Point, margin: F64) -> Bool {
-  point.standard_error is some(error) and point.mean.abs() > margin * error
+  not point.may_be_rounding
+    and point.standard_error is some(error)
+    and point.mean.abs() > margin * error
 }
 
 const margins: List<Margin> = [0.0, 1.0, 3.0]
@@ -129,8 +131,17 @@ fn expect_same_response(averager: Averager, model: Model, label: Str) {
   response = averager.response(label) else return
   expect response.count == accepted.size and response.points.size == before + 1 + after
 
+  sizes = accepted.flat_map(report => {
+    position = report.trigger.position
+    model.readings[position - before..=position + after].map(reading => reading.abs())
+  })
+
+  limit = 4e-15 * F64(before + 1 + after) * (sizes.max() else panic("a window is never empty"))
+  expect response.rounding_limit.is_near(limit, 1e-25)
+
   for index, point in response.points {
     expect point.offset == index - before
+    expect point.may_be_rounding == (0.0 < point.mean.abs() <= limit)
     values = accepted.map(report => {
       position = report.trigger.position
       model.readings[position + point.offset] - mean_of(model.readings[position - before..position])

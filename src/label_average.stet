@@ -1,0 +1,40 @@
+// All that's kept of one label's accepted windows. Its size doesn't depend on how many there are.
+
+import ./average { Average }
+import ./rules
+import ./settings { Settings }
+import ./window
+
+pub type LabelAverage {
+  // The windows less their levels, with a place for each offset.
+  pub readonly points: Average,
+  // The size of the largest reading in any of the windows, which rounding errors scale with.
+  pub readonly magnitude: F64 = 0.0,
+  // For proofs only: every window that was added, as it came.
+  pub readonly windows: ProofOnly<List<List<F64>>> = proof_only([]),
+}
+  claim @points.count == @windows.size
+  claim rules.is_magnitude(@magnitude, @windows)
+
+pub fn LabelAverage.new(width: Size) -> LabelAverage { LabelAverage { points: Average(width) } }
+
+pub fn LabelAverage.count(self) -> Size { @points.count }
+
+pub fn LabelAverage.add(edit self, readings: [F64], settings: Settings) {
+  proved require @follows(settings), readings.size == settings.width()
+
+  claim @follows(settings)
+  claim identical(@windows, old @windows + [readings])
+
+  @windows = proof_only(@windows + [readings])
+  @points.add(window.without_level(readings, settings.before))
+  for reading in readings {
+    if reading.abs() > @magnitude { @magnitude = reading.abs() }
+  }
+}
+
+// What's been averaged is what these settings make of each window.
+pub spec fn LabelAverage.follows(self, settings: Settings) -> Bool {
+  @points.width() == settings.before + 1 + settings.after
+    and identical(@points.windows, rules.point_values(@windows, settings))
+}

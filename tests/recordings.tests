@@ -1,0 +1,18 @@
+// Helpers that turn a few windows into a response.
+
+import evoked { Averager, Response, Settings }
+
+// Adds a whole window, with a trigger at its offset 0.
+pub fn add_window(edit averager: Averager, window: [F64], label: Str = "door") {
+  averager.trigger(label, averager.position() + averager.settings.before)
+  averager.add_all(window)
+}
+
+pub fn response_to(settings: Settings, windows: [List<F64>]) -> Response {
+  var averager = Averager(settings)
+  for window in windows { add_window(edit averager, window) }
+  averager.finish()
+  response = averager.response("door") else panic("no window was accepted")
+  expect response.count == windows.size
+  response
+}

@@ -1,0 +1,58 @@
+// A mean that could be only rounding error never stands out.
+
+import evoked { Averager, Point, Settings }
+import ./recordings { add_window, response_to }
+
+const short = Settings { before: 2, after: 1 }
+
+test "a rounding error that's alike in every window isn't a peak, but is still the mean" {
+  response = response_to(short, List.filled(2, [20.1, 20.3, 20.2, 20.2]))
+  expect response.peak(each(0.0, 5.0)) is none
+
+  point = response.at(0) else panic("every window has offset 0")
+  expect point.mean.is_near(-1.8e-15, 1e-16) and point.standard_error == 0.0
+  expect point.may_be_rounding and not point.stands_out(0.0)
+}
+
+test "a tiny effect among tiny readings is still a peak" {
+  peak = response_to(short, List.filled(2, [0.0, 0.0, 1e-20, 0.0])).peak(5.0)
+  expect peak?.height == 1e-20 and peak?.delay == 0 and peak?.recovery == 1
+}
+
+test "a mean has to be beyond the limit, and not just on it" {
+  sign = each(1.0, -1.0)
+  limit = 4e-15 * 4.0
+  (mean, stands_out) = each((limit, false), (limit.nextafter(1.0), true))
+  response = response_to(short, List.filled(2, [0.0, 0.0, sign * mean, sign]))
+  expect response.rounding_limit == limit
+  expect response.at(0)?.mean == sign * mean and response.at(0)?.stands_out(0.0) == stands_out
+}
+
+test "a rounding error doesn't prolong a response" {
+  response =
+    response_to(Settings { ..short, after: 2 }, List.filled(2, [0.0, 0.0, 1.0, 0.0, 1e-16]))
+  expect response.peak(0.0, recovered_within: 0.0)?.recovery == 1
+}
+
+test "the rounding of a long level doesn't stand out" {
+  before = each(2, 100, 20_000)
+  window = List.filled_by(before, index => if index % 2 == 0 { 0.1 } else { 0.3 }) + [0.2]
+  expect response_to(Settings { before, after: 0 }, [window, window]).peak(0.0) is none
+}
+
+test "the limit ignores rejected windows, other labels and the readings between windows" {
+  var averager = Averager(Settings { ..short, max_swing: 10.0 })
+  add_window(edit averager, [0.0, 0.0, 1e-20, 0.0])
+  add_window(edit averager, [0.0, 0.0, 1e9, 0.0])
+  add_window(edit averager, [1e9, 1e9, 1e9, 1e9], "valve")
+  averager.add(1e9)
+  add_window(edit averager, [0.0, 0.0, 1e-20, 0.0])
+  averager.finish()
+  expect averager.response("door")?.peak(5.0)?.height == 1e-20
+}
+
+test "a point that the rule doesn't touch equals one that's built without it" {
+  response = response_to(short, List.filled(2, [7.0, 7.0, 9.0, 7.0]))
+  expect response.at(0) == Point { offset: 0, mean: 2.0, spread: 0.0, standard_error: 0.0 }
+  expect response.at(1) == Point { offset: 1, mean: 0.0, spread: 0.0, standard_error: 0.0 }
+}
