@@ -21,6 +21,7 @@ import ./src/trigger
 import ./src/window
 
 pub type Settings = settings.Settings
+pub type SettingsProblem = settings.SettingsProblem
 pub type Length = settings.Length
 pub type Positive = settings.Positive
 pub type Trigger = trigger.Trigger
@@ -70,12 +71,18 @@ pub type Averager {
       or rules.is_too_late(latest, @history.end, @settings)
   }
 
-pub fn Averager.new(settings: Settings) -> Averager {
+// Panics if the settings have a `problem()`, so ask that first if they come from outside.
+pub fn Averager.new(take settings: Settings) -> Averager {
+  claim rules.are_valid(result.settings)
+
   // It starts empty, with the settings that were asked for.
-  claim identical(result.settings, settings)
+  claim identical(result.settings, old settings)
   claim result.position() == 0 and result.recording_start == 0 and result.ledger.events.size == 0
   claim every label: Text { result.tally(label).triggers == 0 }
   claim result.labels().size == 0
+
+  // A `require` would have to be proved by every caller that has to prove its guards.
+  if settings.problem() is some(problem) { panic("bad settings, as problem() explains: {problem}") }
 
   history = History(settings.before + 1 + verdict_delay(settings))
   Averager { settings, history, recording_start: 0, ledger: Ledger(), averages: Map() }

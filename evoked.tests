@@ -1,3 +1,6 @@
+import sim
+import tasks
+
 const short = Settings { before: 2, after: 2 }
 
 fn Averager.means(self, label: Str) -> List<F64>? {
@@ -231,4 +234,13 @@ test "the longest settings are usable, since history is only allocated as it fil
   expect averager.trigger("door", each(longest, Int.max_value())) == :pending
   averager.add_zeros(10)
   expect verdicts(averager.finish()) == [:rejected(:after_end)]
+}
+
+test "an Averager can't be made with settings that have a problem" {
+  sim.allow_panics(1)
+  settings = Settings { before: 1, after: 2, subtracts_trend: true }
+  expect tasks.isolated(() => Averager(settings).position()) fails tasks.StopReport {
+    reason: :panic,
+    ..,
+  }
 }

@@ -6,7 +6,7 @@ import ./settings { Settings }
 import ./window
 
 pub type LabelAverage {
-  // The windows less their levels, with a place for each offset.
+  // The windows less their levels or trends, with a place for each offset.
   pub readonly points: Average,
   // The size of the largest reading in any of the windows, which rounding errors scale with.
   pub readonly magnitude: F64 = 0.0,
@@ -27,7 +27,7 @@ pub fn LabelAverage.add(edit self, readings: [F64], settings: Settings) {
   claim identical(@windows, old @windows + [readings])
 
   @windows = proof_only(@windows + [readings])
-  @points.add(window.without_level(readings, settings.before))
+  @points.add(window.without_baseline(readings, settings))
   for reading in readings {
     if reading.abs() > @magnitude { @magnitude = reading.abs() }
   }
@@ -35,6 +35,7 @@ pub fn LabelAverage.add(edit self, readings: [F64], settings: Settings) {
 
 // What's been averaged is what these settings make of each window.
 pub spec fn LabelAverage.follows(self, settings: Settings) -> Bool {
-  @points.width() == settings.before + 1 + settings.after
+  rules.are_valid(settings)
+    and @points.width() == settings.before + 1 + settings.after
     and identical(@points.windows, rules.point_values(@windows, settings))
 }

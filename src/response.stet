@@ -7,7 +7,7 @@ import ./rules
 // The response at one offset, which is a number of readings from the trigger.
 pub data Point {
   offset: Int,
-  // How far the readings here were from their window's level, on average.
+  // How far the readings here were from their window's level or trend, on average.
   mean: F64,
   // The sample standard deviation between windows. It's none until there are two.
   spread: F64?,

@@ -6,6 +6,10 @@ import ./trigger { Outcome, Trigger, Verdict }
 
 part proofs/rules
 
+pub spec fn are_valid(settings: Settings) -> Bool {
+  not (settings.subtracts_trend and settings.before == 1)
+}
+
 // Whether it's too late to report a trigger, once there have been this many readings.
 pub spec fn is_too_late(position: Int, reading_count: Int, settings: Settings) -> Bool {
   reading_count - position > settings.after + settings.grace
@@ -106,10 +110,11 @@ pub spec fn point_values(windows: [List<F64>], settings: Settings) -> [List<F64>
   windows.map(window => less_baseline(window, settings))
 }
 
-// A whole window, less its level.
+// A whole window, less its level or trend.
 pub spec fn less_baseline(window: [F64], settings: Settings) -> List<F64> {
   if window.size < settings.before { return [] }
-  less_level(window, settings.before)
+  leveled = less_level(window, settings.before)
+  if settings.subtracts_trend { less_slope(leveled, settings.before) } else { leveled }
 }
 
 // Each reading less the mean of the first `before`, with both measured from the first reading.
@@ -120,6 +125,18 @@ pub spec fn less_level(window: [F64], before: Length) -> List<F64> {
 
   level = window[..before].sum(reading => reading - window[0]) / F64(before)
   window.map(reading => (reading - window[0]) - level)
+}
+
+// Each value less the line that best fits the first `before`, which have a mean of 0.
+pub spec fn less_slope(leveled: [F64], before: Length) -> List<F64> {
+  opaque
+
+  require before <= leveled.size
+
+  n = F64(before)
+  times = range_list(0, leveled.size).map(index => (F64(index) - (n - 1.0) / 2.0) / n)
+  slope = range_list(0, before).sum(index => times[index] * leveled[index]) / ((n - 1.0 / n) / 12.0)
+  range_list(0, leveled.size).map(index => leveled[index] - slope * times[index])
 }
 
 // Whether this is the size of the largest reading in any of the windows, or 0 if there are none.

@@ -204,9 +204,9 @@ spec fn sees_overlaps(ledger: Ledger, settings: Settings) -> Bool {
   }
 }
 
-// Every average has at least one window, and was made with these settings.
+// Every average has at least one window, and was made with these settings, which are valid.
 pub spec fn fits_windows(averages: Map<Text, LabelAverage>, settings: Settings) -> Bool {
-  every label: Text {
+  rules.are_valid(settings) and every label: Text {
     if averages.get(label) is some(average) { average.count() > 0 and average.follows(settings) }
   }
 }

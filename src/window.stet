@@ -1,7 +1,7 @@
-// Decides whether one window's readings are fit to average, and subtracts their level.
+// Decides whether one window's readings are fit to average, and subtracts their level or trend.
 
 import ./rules
-import ./settings { Length, Positive }
+import ./settings { Length, Positive, Settings }
 import ./trigger { Reason }
 
 // Up to this size, the sums that an average keeps fit in an F64, however many windows it has.
@@ -35,6 +35,19 @@ fn swing(readings: [F64]) -> F64 {
   highest - lowest
 }
 
+// Returns what's left of a window once its level, or its trend, is subtracted.
+pub fn without_baseline(readings: [F64], settings: Settings) -> List<F64> {
+  require settings.before <= readings.size
+  proved require rules.are_valid(settings)
+
+  claim result.size == readings.size
+  claim identical(result, rules.less_baseline(readings, settings))
+
+  // The least-squares line passes through the level, so only its slope is left to subtract.
+  leveled = without_level(readings, settings.before)
+  if settings.subtracts_trend { without_slope(leveled, settings.before) } else { leveled }
+}
+
 // Returns each reading less the mean of the first `before` readings.
 pub fn without_level(readings: [F64], before: Length) -> List<F64> {
   require before <= readings.size
@@ -47,4 +60,21 @@ pub fn without_level(readings: [F64], before: Length) -> List<F64> {
   origin = readings[0]
   level = readings[..before].sum(reading => reading - origin) / F64(before)
   readings.map(reading => (reading - origin) - level)
+}
+
+// Takes a window whose level is 0, and subtracts the least-squares line through its first `before`
+// values.
+fn without_slope(leveled: [F64], before: Length) -> List<F64> {
+  require 2 <= before <= leveled.size
+
+  claim result.size == leveled.size
+  claim identical(result, rules.less_slope(leveled, before))
+
+  // Time runs from the middle of those values, in units of their length. So the products that are
+  // summed can't overflow with huge readings, or vanish with tiny ones, however long `before` is.
+  length = F64(before)
+  times = List.filled_by(leveled.size, index => (F64(index) - (length - 1.0) / 2.0) / length)
+  squared_times = (length - 1.0 / length) / 12.0
+  slope = List.filled_by(before, index => times[index] * leveled[index]).sum() / squared_times
+  List.filled_by(leveled.size, index => leveled[index] - slope * times[index])
 }

@@ -2,6 +2,7 @@
 
 import evoked { Averager, Settings }
 import random
+import ./recordings { response_to }
 
 type Few = Int where 1 <= it <= 20
 type Exponent = Int where -900 <= it <= 900
@@ -42,5 +43,29 @@ test "means and spreads are right to a trillionth of the swing, at any level and
     squares = count * values.sum(value => value * value) - values.sum() * values.sum()
     spread = (F64(squares) / F64(count * (count - 1))).sqrt() / F64(before)
     expect point.spread is some(found) and (found / scale - spread).abs() <= tolerance
+  }
+}
+
+test "what a trend leaves is right to a trillionth of the swing, at any level and scale" (
+  further_before: Few,
+  exponent: Exponent,
+  seed: Int,
+) {
+  scale = F64(2).powi(exponent)
+  before = 1 + further_before
+  var rng = random.new(seed)
+  level = rng.between(-(1 << 52), 1 << 52)
+  window = List.filled_by(before + 20, _ => rng.below(swing))
+  settings = Settings { before, after: 19, subtracts_trend: true }
+  response = response_to(settings, [window.map(reading => F64(level + reading) * scale)])
+
+  // Time is counted in half readings from the middle of the fit, which keeps it whole.
+  times = List.filled_by(window.size, index => 2 * index - (before - 1))
+  squares = times[..before].sum(time => time * time)
+  products = List.filled_by(before, index => times[index] * window[index]).sum()
+  for index, point in response.points {
+    from_level = before * window[index] - window[..before].sum()
+    exact = F64(squares * from_level - before * products * times[index]) / F64(squares * before)
+    expect (point.mean / scale - exact).abs() <= 1e-12 * F64(swing)
   }
 }

@@ -84,6 +84,26 @@ fn Model.settle(edit self, is_finishing: Bool) -> List<Outcome> {
 
 fn mean_of(values: [F64]) -> F64 { values.sum() / F64(values.size) }
 
+// The level or the trend of the window around a position, at one offset.
+fn Model.baseline(self, position: Int, offset: Int) -> F64 {
+  earlier = @readings[position - @settings.before..position]
+  if not @settings.subtracts_trend { return mean_of(earlier) }
+
+  // The textbook's normal equations.
+  var x = 0.0, y = 0.0, xx = 0.0, xy = 0.0
+  for index, reading in earlier {
+    time = F64(index - earlier.size)
+    x += time
+    y += reading
+    xx += time * time
+    xy += time * reading
+  }
+
+  n = F64(earlier.size)
+  slope = (n * xy - x * y) / (n * xx - x * x)
+  (y - slope * x) / n + slope * F64(offset)
+}
+
 // Tries every candidate against the README's words.
 fn plain_peak(points: [Point], margin: F64, share: F64) -> Peak? {
   aftermath = points.filter(point => point.offset >= 0)
@@ -144,7 +164,7 @@ fn expect_same_response(averager: Averager, model: Model, label: Str) {
     expect point.may_be_rounding == (0.0 < point.mean.abs() <= limit)
     values = accepted.map(report => {
       position = report.trigger.position
-      model.readings[position + point.offset] - mean_of(model.readings[position - before..position])
+      model.readings[position + point.offset] - model.baseline(position, point.offset)
     })
 
     mean = mean_of(values)
@@ -222,10 +242,21 @@ test "every verdict, count and response agrees with the model" (
   grace: Few,
   allows_overlap: Bool,
   limits_swing: Bool,
+  subtracts_trend: Bool,
   seed: Int,
 ) {
   max_swing: evoked.Positive? = if limits_swing { 10.0 } else { none }
-  _ = compare_run(Settings { before: before + 1, after, grace, allows_overlap, max_swing }, seed)
+  shortest = if subtracts_trend { 2 } else { 1 }
+  settings = Settings {
+    before: shortest + before,
+    after,
+    grace,
+    allows_overlap,
+    max_swing,
+    subtracts_trend,
+  }
+
+  _ = compare_run(settings, seed)
 }
 
 test "the model's runs reach every reason, and average many windows" {

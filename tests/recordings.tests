@@ -16,3 +16,12 @@ pub fn response_to(settings: Settings, windows: [List<F64>]) -> Response {
   expect response.count == windows.size
   response
 }
+
+pub fn expect_means(response: Response, means: [F64]) {
+  expect response.points.size == means.size
+  for index, point in response.points { expect point.mean.is_near(means[index], 1e-12) }
+}
+
+pub fn is_about(found: F64?, expected: F64) -> Bool {
+  found is some(value) and value.is_near(expected, 1e-12)
+}
