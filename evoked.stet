@@ -22,6 +22,7 @@ import ./src/window
 
 pub type Settings = settings.Settings
 pub type SettingsProblem = settings.SettingsProblem
+pub type Span = settings.Span
 pub type Length = settings.Length
 pub type Positive = settings.Positive
 pub type Trigger = trigger.Trigger

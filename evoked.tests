@@ -238,7 +238,11 @@ test "the longest settings are usable, since history is only allocated as it fil
 
 test "an Averager can't be made with settings that have a problem" {
   sim.allow_panics(1)
-  settings = Settings { before: 1, after: 2, subtracts_trend: true }
+  settings = each(
+    Settings { before: 1, after: 2, subtracts_trend: true },
+    Settings { ..short, spans: [Span { name: "late", first: 0, last: 3 }] },
+  )
+
   expect tasks.isolated(() => Averager(settings).position()) fails tasks.StopReport {
     reason: :panic,
     ..,

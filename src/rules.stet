@@ -7,7 +7,10 @@ import ./trigger { Outcome, Trigger, Verdict }
 part proofs/rules
 
 pub spec fn are_valid(settings: Settings) -> Bool {
-  not (settings.subtracts_trend and settings.before == 1)
+  not (settings.subtracts_trend and settings.before == 1) and every index, span in settings.spans {
+    -settings.before <= span.first <= span.last <= settings.after
+      and every earlier in settings.spans[..index] { earlier.name != span.name }
+  }
 }
 
 // Whether it's too late to report a trigger, once there have been this many readings.

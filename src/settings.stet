@@ -20,15 +20,30 @@ pub data Settings {
   grace: Size = 0,
   // Whether to subtract the least-squares line through the `before` readings, and not their mean.
   subtracts_trend: Bool = false,
+  // The parts of the window over which each label's effect is measured.
+  spans: List<Span> = [],
 }
 
+// The offsets from `first` to `last`, both included. Any numbers can be written here, so that
+// `Settings.problem` can say what's wrong with them.
+pub data Span { name: Text, first: Int, last: Int }
+
 // Why an Averager can't be made with some settings.
-pub type SettingsProblem = too_short_for_trend
+pub type SettingsProblem =
+  | too_short_for_trend
+  | reversed_span(Span)
+  | span_outside_window(Span)
+  | repeated_span_name(Span)
 
 pub SettingsProblem is Shown {
   fn text(self) -> LogLine {
     match self {
       :too_short_for_trend => "a trend needs `before` to be at least 2"
+      :reversed_span(span) =>
+        "span {span.name} starts at {span.first}, after its end at {span.last}"
+      :span_outside_window(span) =>
+        "span {span.name}, from {span.first} to {span.last}, reaches outside the window"
+      :repeated_span_name(span) => "more than one span is named {span.name}"
     }
   }
 }
@@ -40,6 +55,26 @@ pub fn Settings.width(self) -> Int { @before + 1 + @after }
 pub fn Settings.problem(self) -> SettingsProblem? {
   claim (result is none) == rules.are_valid(self)
 
+  // The problem is a real one, and the span that it names has it.
+  claim match result {
+    some(:too_short_for_trend) => @subtracts_trend and @before == 1
+    some(:reversed_span(span)) => @spans.has(span) and span.first > span.last
+    some(:span_outside_window(span)) =>
+      @spans.has(span) and (span.first < -@before or span.last > @after)
+    some(:repeated_span_name(span)) => any index, repeat in @spans {
+      repeat == span and any earlier in @spans[..index] { earlier.name == span.name }
+    }
+    none => true
+  }
+
   if @subtracts_trend and @before < 2 { return :too_short_for_trend }
+
+  var names = Set<Text>()
+  for span in @spans {
+    if span.first > span.last { return :reversed_span(span) }
+    if span.first < -@before or span.last > @after { return :span_outside_window(span) }
+    if not names.add(span.name) { return :repeated_span_name(span) }
+  }
+
   none
 }
