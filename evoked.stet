@@ -33,6 +33,7 @@ pub type Outcome = trigger.Outcome
 pub type Tally = tally.Tally
 pub type Response = response.Response
 pub type Point = response.Point
+pub type Effect = response.Effect
 pub type Peak = response.Peak
 pub type Margin = response.Margin
 pub type Share = response.Share
@@ -230,6 +231,16 @@ pub fn Averager.response(self, label: Str) -> Response? {
       }
   }
 
+  // There's an effect for each span, made of those same values' means over the span.
+  spec span_values = rules.span_values(values, @settings)
+  claim if result is some(found) {
+    found.spans.size == @settings.spans.size and every index, effect in found.spans {
+      effect.name == @settings.spans[index].name
+        and identical(effect.mean, mean_of(span_values, index, found.count))
+        and identical(effect.spread, spread_of(span_values, index, found.count))
+    }
+  }
+
   // The rounding limit comes from the largest reading in those same windows.
   claim if result is some(found) {
     @averages.get(label) is some(average)
@@ -240,7 +251,7 @@ pub fn Averager.response(self, label: Str) -> Response? {
       )
   }
 
-  response.of(try @averages.get(label), @settings.before)
+  response.of(try @averages.get(label), @settings)
 }
 
 pub fn Averager.tally(self, label: Str) -> Tally { @ledger.tally(label) }

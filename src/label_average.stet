@@ -8,15 +8,19 @@ import ./window
 pub type LabelAverage {
   // The windows less their levels or trends, with a place for each offset.
   pub readonly points: Average,
+  // The same windows, with a place for each span's mean.
+  pub readonly spans: Average,
   // The size of the largest reading in any of the windows, which rounding errors scale with.
   pub readonly magnitude: F64 = 0.0,
   // For proofs only: every window that was added, as it came.
   pub readonly windows: ProofOnly<List<List<F64>>> = proof_only([]),
 }
-  claim @points.count == @windows.size
+  claim @points.count == @windows.size and @spans.count == @windows.size
   claim rules.is_magnitude(@magnitude, @windows)
 
-pub fn LabelAverage.new(width: Size) -> LabelAverage { LabelAverage { points: Average(width) } }
+pub fn LabelAverage.new(width: Size, span_count: Size) -> LabelAverage {
+  LabelAverage { points: Average(width), spans: Average(span_count) }
+}
 
 pub fn LabelAverage.count(self) -> Size { @points.count }
 
@@ -27,7 +31,9 @@ pub fn LabelAverage.add(edit self, readings: [F64], settings: Settings) {
   claim identical(@windows, old @windows + [readings])
 
   @windows = proof_only(@windows + [readings])
-  @points.add(window.without_baseline(readings, settings))
+  values = window.without_baseline(readings, settings)
+  @points.add(values)
+  @spans.add(window.span_means(values, settings))
   for reading in readings {
     if reading.abs() > @magnitude { @magnitude = reading.abs() }
   }
@@ -38,4 +44,6 @@ pub spec fn LabelAverage.follows(self, settings: Settings) -> Bool {
   rules.are_valid(settings)
     and @points.width() == settings.before + 1 + settings.after
     and identical(@points.windows, rules.point_values(@windows, settings))
+    and @spans.width() == settings.spans.size
+    and identical(@spans.windows, rules.span_values(@points.windows, settings))
 }

@@ -3,6 +3,7 @@
 import ./average { mean_of, spread_of }
 import ./label_average { LabelAverage }
 import ./rules
+import ./settings { Settings }
 
 // The response at one offset, which is a number of readings from the trigger.
 pub data Point {
@@ -28,7 +29,22 @@ pub type Share = F64 where 0.0 <= it < 1.0
 pub fn Point.stands_out(self, margin: Margin) -> Bool {
   claim result == is_beyond(self, margin)
 
-  not @may_be_rounding and @standard_error is some(error) and @mean.abs() > margin * error
+  not @may_be_rounding and exceeds_margin(@mean, @standard_error, margin)
+}
+
+// The response over one of the settings' spans. Each window gives it one value, which is its mean
+// over the span, and the fields say of those values what a Point's do of its own.
+pub data Effect { name: Text, mean: F64, spread: F64?, standard_error: F64?, may_be_rounding: Bool }
+
+pub fn Effect.stands_out(self, margin: Margin) -> Bool {
+  claim result
+    == (@standard_error is some(error) and @mean.abs() > margin * error and not @may_be_rounding)
+
+  not @may_be_rounding and exceeds_margin(@mean, @standard_error, margin)
+}
+
+fn exceeds_margin(mean: F64, standard_error: F64?, margin: Margin) -> Bool {
+  standard_error is some(error) and mean.abs() > margin * error
 }
 
 pub data Peak {
@@ -43,38 +59,43 @@ pub data Peak {
 }
 
 pub type Response {
-  // The number of windows behind every point.
+  // The number of windows behind every point and span.
   pub readonly count: Size,
   // One point for each offset, from -before to after.
   pub readonly points: List<Point>,
+  // The effect over each span, in the settings' order.
+  pub readonly spans: List<Effect>,
   // A mean of this size or less could be only rounding error, so it never stands out.
   pub readonly rounding_limit: F64,
   before: Size,
 } where before < points.size
   claim every index, point in @points { point.offset == index - @before }
 
-  // Every point has a spread once there are two windows. Its standard error comes from that spread
-  // and the one count.
   claim every point in @points {
-    if point.spread is some(spread) {
-      @count >= 2 and identical(point.standard_error, some(spread / F64(@count).sqrt()))
-    } else {
-      @count < 2 and point.standard_error is none
-    }
+    fits_count(point.spread, point.standard_error, @count)
+      and point.may_be_rounding == rules.is_only_rounding(point.mean, @rounding_limit)
   }
 
-  claim every point in @points {
-    point.may_be_rounding == rules.is_only_rounding(point.mean, @rounding_limit)
+  claim every effect in @spans {
+    fits_count(effect.spread, effect.standard_error, @count)
+      and effect.may_be_rounding == rules.is_only_rounding(effect.mean, @rounding_limit)
   }
 
-pub fn of(average: LabelAverage, before: Size) -> Response {
-  require before < average.points.width()
+pub fn of(average: LabelAverage, settings: Settings) -> Response {
+  proved require average.follows(settings)
 
   claim result.count == average.count() and result.points.size == average.points.width()
   claim every index, point in result.points {
-    point.offset == index - before
+    point.offset == index - settings.before
       and identical(point.mean, mean_of(average.points.windows, index, result.count))
       and identical(point.spread, spread_of(average.points.windows, index, result.count))
+  }
+
+  claim result.spans.size == settings.spans.size
+  claim every index, effect in result.spans {
+    effect.name == settings.spans[index].name
+      and identical(effect.mean, mean_of(average.spans.windows, index, result.count))
+      and identical(effect.spread, spread_of(average.spans.windows, index, result.count))
   }
 
   claim identical(
@@ -87,16 +108,33 @@ pub fn of(average: LabelAverage, before: Size) -> Response {
   points = List.filled_by(average.points.width(), index => {
     (mean, spread) = (average.points.mean(index), average.points.spread(index))
     Point {
-      offset: index - before,
+      offset: index - settings.before,
       mean,
       spread,
-      standard_error: spread.map(known => known / F64(count).sqrt()),
-      may_be_rounding: mean != 0.0 and mean.abs() <= limit,
+      standard_error: standard_error_of(spread, count),
+      may_be_rounding: is_within_rounding(mean, limit),
     }
   })
 
-  Response { count, points, rounding_limit: limit, before }
+  spans = List.filled_by(settings.spans.size, index => {
+    (mean, spread) = (average.spans.mean(index), average.spans.spread(index))
+    Effect {
+      name: settings.spans[index].name,
+      mean,
+      spread,
+      standard_error: standard_error_of(spread, count),
+      may_be_rounding: is_within_rounding(mean, limit),
+    }
+  })
+
+  Response { count, points, spans, rounding_limit: limit, before: settings.before }
 }
+
+fn standard_error_of(spread: F64?, count: Size) -> F64? { (try spread) / F64(count).sqrt() }
+
+// A mean of 0 can't stand out anyway. Leaving it unmarked keeps its Point equal to one that a
+// caller builds without the mark.
+fn is_within_rounding(mean: F64, limit: F64) -> Bool { mean != 0.0 and mean.abs() <= limit }
 
 // Each reading, and each step of a sum over a window, can be off by about 1e-16 of the magnitude.
 // Those errors add up along the window, so the limit grows with its width. Below the smallest
@@ -111,6 +149,16 @@ pub fn Response.at(self, offset: Int) -> Point? {
   claim (result is none) == every point in @points { point.offset != offset }
 
   @points.get(try offset.checked_add(@before))
+}
+
+// Returns the effect over the span with exactly this name, or none if there's no such span.
+pub fn Response.span(self, name: Str) -> Effect? {
+  claim (result is none) == every effect in @spans { effect.name != name }
+  claim if result is some(found) {
+    found.name == name and any effect in @spans { identical(effect, found) }
+  }
+
+  @spans.first_where(effect => effect.name == name)
 }
 
 // Finds where the mean is furthest from the level, from the trigger on, and takes the earliest of a
@@ -199,6 +247,15 @@ fn recovery_time(points: [Point], band: F64, margin: Margin) -> Size? {
   }
 
   recovery
+}
+
+// There's a spread once there are two windows. The standard error comes from it and their count.
+spec fn fits_count(spread: F64?, standard_error: F64?, count: Size) -> Bool {
+  if spread is some(known) {
+    count >= 2 and identical(standard_error, some(known / F64(count).sqrt()))
+  } else {
+    count < 2 and standard_error is none
+  }
 }
 
 spec fn is_beyond(point: Point, margin: F64) -> Bool {

@@ -1,11 +1,9 @@
-import ./settings { Settings }
-
 // The first value of each window is its only one before the trigger.
 fn response_to(windows: [List<F64>]) -> Response {
   settings = Settings { before: 1, after: windows[0].size - 2 }
-  var average = LabelAverage(settings.width())
+  var average = LabelAverage(settings.width(), 0)
   for window in windows { average.add(window, settings) }
-  of(average, 1)
+  of(average, settings)
 }
 
 test "points are found by their offset from the trigger" {
@@ -32,7 +30,7 @@ fn response_with(means: [F64], error: F64, baseline: F64 = 0.0) -> Response {
     Point { offset: index - 1, mean: all[index], spread: 2.0 * error, standard_error: error }
   })
 
-  Response { count: 4, points, rounding_limit: 0.0, before: 1 }
+  Response { count: 4, points, spans: [], rounding_limit: 0.0, before: 1 }
 }
 
 test "the peak is the furthest point from the level, up or down" {

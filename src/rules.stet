@@ -1,7 +1,7 @@
 // What the package should do, said of a whole recording, as if nothing were ever forgotten. Only
 // claims use these, so keep them apart from the code that they check.
 
-import ./settings { Length, Settings }
+import ./settings { Length, Settings, Span }
 import ./trigger { Outcome, Trigger, Verdict }
 
 part proofs/rules
@@ -111,6 +111,22 @@ pub spec fn window_at(position: Int, readings: [F64], settings: Settings) -> Lis
 // What each window gives its label's points.
 pub spec fn point_values(windows: [List<F64>], settings: Settings) -> [List<F64>] {
   windows.map(window => less_baseline(window, settings))
+}
+
+// What each window gives its label's spans, given what it gives the points.
+pub spec fn span_values(point_values: [List<F64>], settings: Settings) -> [List<F64>] {
+  point_values.map(values => span_means(values, settings))
+}
+
+pub spec fn span_means(values: [F64], settings: Settings) -> List<F64> {
+  settings.spans.map(span => span_mean(values, span, settings.before))
+}
+
+// The mean of a window's values at the span's offsets, both ends included.
+spec fn span_mean(values: [F64], span: Span, before: Length) -> F64 {
+  (from, to) = (before + span.first, before + span.last + 1)
+  if not (0 <= from < to <= values.size) { return F64.nan() }
+  values[from..to].sum(value => value / F64(to - from))
 }
 
 // A whole window, less its level or trend.

@@ -118,7 +118,10 @@ fn settle_first(
   }
 
   accepted = ledger.settle_first(:accepted)
-  edit average = averages.get_or_insert_by(accepted.label, () => LabelAverage(readings.size))
+  edit average = averages.get_or_insert_by(accepted.label, () => {
+    LabelAverage(readings.size, settings.spans.size)
+  })
+
   average.add(readings, settings)
   Outcome { trigger: accepted, verdict: :accepted }
 }

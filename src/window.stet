@@ -1,4 +1,4 @@
-// Decides whether one window's readings are fit to average, and subtracts their level or trend.
+// Decides whether one window's readings are fit to average, and works out what they contribute.
 
 import ./rules
 import ./settings { Length, Positive, Settings }
@@ -77,4 +77,19 @@ fn without_slope(leveled: [F64], before: Length) -> List<F64> {
   squared_times = (length - 1.0 / length) / 12.0
   slope = List.filled_by(before, index => times[index] * leveled[index]).sum() / squared_times
   List.filled_by(leveled.size, index => leveled[index] - slope * times[index])
+}
+
+// Returns the mean of a window's values over each span.
+pub fn span_means(values: [F64], settings: Settings) -> List<F64> {
+  proved require rules.are_valid(settings), values.size == settings.width()
+
+  claim result.size == settings.spans.size
+  claim identical(result, rules.span_means(values, settings))
+
+  settings.spans.map(span => {
+    covered = values[settings.before + span.first..=settings.before + span.last]
+
+    // Each value is divided first, since what a steep trend leaves could overflow a long sum.
+    covered.sum(value => value / F64(covered.size))
+  })
 }

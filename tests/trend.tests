@@ -1,6 +1,6 @@
 // With the trend on, a window's own straight line is subtracted in place of its level.
 
-import evoked { Averager, Response, Settings }
+import evoked { Averager, Response, Settings, Span }
 import random
 import ./recordings { expect_means, is_about, response_to }
 
@@ -29,7 +29,8 @@ test "the trend is the least-squares line through all the readings before the tr
 
 // The response to 30 triggers, one every 100 readings, on a climb of 0.02 a reading.
 fn response_on_climb(start: F64, pulse: F64) -> Response {
-  var averager = Averager(Settings { before: 20, after: 50, subtracts_trend: true })
+  spans: List<Span> = [Span { name: "all", first: 0, last: 50 }]
+  var averager = Averager(Settings { before: 20, after: 50, subtracts_trend: true, spans })
   for position in 100..=3000 by 100 { averager.trigger("door", position) }
   for n in 0..3100 {
     averager.add(start + 0.02 * F64(n) + if n > 100 and n % 100 == 5 { pulse } else { 0.0 })
@@ -43,6 +44,7 @@ fn response_on_climb(start: F64, pulse: F64) -> Response {
 fn expect_nothing_stands_out(response: Response) {
   expect response.peak(0.0) is none
   expect not response.points.any(point => point.stands_out(0.0))
+  expect response.span("all")?.stands_out(0.0) == false
 }
 
 test "a steady climb isn't an effect" { expect_nothing_stands_out(response_on_climb(20.1, 0.0)) }
@@ -61,7 +63,8 @@ test "a straight line never stands out, at any scale and however far it's carrie
     start = rng.normal() * 10.0.powi(rng.between(0, 12))
     slope = rng.normal()
     line = List.filled_by(before + 1 + after, n => (start + slope * F64(n)) * scale)
-    settings = Settings { before, after, subtracts_trend: true }
+    spans: List<Span> = [Span { name: "all", first: 0, last: after }]
+    settings = Settings { before, after, subtracts_trend: true, spans }
     expect_nothing_stands_out(response_to(settings, [line, line]))
   }
 }
@@ -73,7 +76,8 @@ test "adding a line of its own to each window changes nothing but the rounding" 
   after: Few,
   seed: Int,
 ) {
-  settings = Settings { before: before + 2, after, subtracts_trend: true }
+  spans: List<Span> = [Span { name: "all", first: 0, last: after }]
+  settings = Settings { before: before + 2, after, subtracts_trend: true, spans }
   var rng = random.new(seed)
   windows = List.filled_by(3, _ => List.filled_by(settings.width(), _ => rng.normal()))
   tilted = windows.map(window => {
@@ -82,6 +86,7 @@ test "adding a line of its own to each window changes nothing but the rounding" 
   })
 
   (plain, found) = (response_to(settings, windows), response_to(settings, tilted))
+  expect found.spans[0].mean.is_near(plain.spans[0].mean, found.rounding_limit)
   for index, point in plain.points {
     expect found.points[index].mean.is_near(point.mean, found.rounding_limit)
     expect found.points[index].spread is some(spread)
@@ -93,9 +98,11 @@ test "adding a line of its own to each window changes nothing but the rounding" 
 test "the largest readings give finite answers, however steep the trend and however far it goes" {
   (before, after) = each((2, 20_000), (20_000, 2))
   steep = List.filled_by(before + 1 + after, n => if n < before / 2 { -1e290 } else { 1e290 })
-  settings = Settings { before, after, subtracts_trend: true }
+  spans: List<Span> = [Span { name: "all", first: -before, last: after }]
+  settings = Settings { before, after, subtracts_trend: true, spans }
   response = response_to(settings, [steep, steep.map(reading => -reading), steep])
   expect response.rounding_limit.is_finite()
+  expect response.spans[0].mean.is_finite() and response.spans[0].spread?.is_finite() == true
   for point in response.points {
     expect point.mean.is_finite() and point.spread is some(spread) and spread.is_finite()
   }
