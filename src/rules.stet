@@ -72,6 +72,22 @@ pub spec fn is_overlapped(trigger: Trigger, events: [Trigger], settings: Setting
   }
 }
 
+// Neither the trend nor any span changes a verdict, or when it comes.
+pub proof fn verdicts_ignore_trend_and_spans(
+  trigger: Trigger,
+  readings: [F64],
+  events: [Trigger],
+  settings: Settings,
+) {
+  spec plain = Settings { ..settings, subtracts_trend: false, spans: [] }
+
+  claim verdict(trigger, readings, events, settings) == verdict(trigger, readings, events, plain)
+  claim is_due(trigger.position, readings.size, settings)
+    == is_due(trigger.position, readings.size, plain)
+  claim is_too_late(trigger.position, readings.size, settings)
+    == is_too_late(trigger.position, readings.size, plain)
+}
+
 // Each outcome has the verdict that its trigger should get.
 pub spec fn are_judged(
   outcomes: [Outcome],

@@ -2,7 +2,8 @@
 // code.
 
 import evoked {
-  Admission, Averager, Margin, Outcome, Peak, Point, Reason, Settings, Share, Trigger, Verdict,
+  Admission, Averager, Margin, Outcome, Peak, Point, Reason, Settings, Share, Span, Trigger,
+  Verdict,
 }
 import random
 
@@ -104,6 +105,11 @@ fn Model.baseline(self, position: Int, offset: Int) -> F64 {
   (y - slope * x) / n + slope * F64(offset)
 }
 
+// What the window around a position contributes at one offset.
+fn Model.value(self, position: Int, offset: Int) -> F64 {
+  @readings[position + offset] - @baseline(position, offset)
+}
+
 // Tries every candidate against the README's words.
 fn plain_peak(points: [Point], margin: F64, share: F64) -> Peak? {
   aftermath = points.filter(point => point.offset >= 0)
@@ -144,8 +150,21 @@ fn expect_same_counts(averager: Averager, model: Model, label: Str) {
   }
 }
 
+fn expect_statistics(values: [F64], mean: F64, spread: F64?, standard_error: F64?) {
+  expected = mean_of(values)
+  expect mean.is_near(expected, 1e-9)
+  if values.size == 1 {
+    expect spread is none and standard_error is none
+    return
+  }
+
+  variance = values.sum(value => (value - expected) * (value - expected)) / F64(values.size - 1)
+  expect spread is some(found) and found.is_near(variance.sqrt(), 1e-9)
+  expect standard_error is some(error) and error.is_near((variance / F64(values.size)).sqrt(), 1e-9)
+}
+
 fn expect_same_response(averager: Averager, model: Model, label: Str) {
-  Settings { before, after, .. } = model.settings
+  Settings { before, after, spans, .. } = model.settings
   accepted = model.reports.filter(it => it.trigger.label == label and it.verdict == :accepted)
   expect (averager.response(label) is none) == accepted.is_empty()
   response = averager.response(label) else return
@@ -162,22 +181,26 @@ fn expect_same_response(averager: Averager, model: Model, label: Str) {
   for index, point in response.points {
     expect point.offset == index - before
     expect point.may_be_rounding == (0.0 < point.mean.abs() <= limit)
+    values = accepted.map(report => model.value(report.trigger.position, point.offset))
+    expect_statistics(values, point.mean, point.spread, point.standard_error)
+  }
+
+  expect response.spans.map(effect => effect.name) == spans.map(span => span.name)
+  for index, effect in response.spans {
+    span = spans[index]
+    covered = response.points.filter(point => span.first <= point.offset <= span.last)
     values = accepted.map(report => {
-      position = report.trigger.position
-      model.readings[position + point.offset] - model.baseline(position, point.offset)
+      mean_of(covered.map(point => model.value(report.trigger.position, point.offset)))
     })
 
-    mean = mean_of(values)
-    expect point.mean.is_near(mean, 1e-9)
-    if values.size == 1 {
-      expect point.spread is none and point.standard_error is none
-      continue
+    expect_statistics(values, effect.mean, effect.spread, effect.standard_error)
+    expect effect.mean.is_near(mean_of(covered.map(point => point.mean)), 1e-9)
+    expect effect.may_be_rounding == (0.0 < effect.mean.abs() <= limit)
+    expect response.span(span.name) == effect
+    for margin in margins {
+      expect effect.stands_out(margin)
+        == (effect.standard_error is some(error) and effect.mean.abs() > max(limit, margin * error))
     }
-
-    variance = values.sum(value => (value - mean) * (value - mean)) / F64(values.size - 1)
-    expect point.spread is some(spread) and spread.is_near(variance.sqrt(), 1e-9)
-    expect point.standard_error is some(error)
-      and error.is_near((variance / F64(values.size)).sqrt(), 1e-9)
   }
 
   // This starts from the points that were just checked, since rounding would break a tie otherwise.
@@ -234,8 +257,17 @@ fn compare_run(settings: Settings, seed: Int) -> Averager {
   averager
 }
 
+fn random_spans(before: Int, after: Int, count: Size, seed: Int) -> List<Span> {
+  var rng = random.new(seed)
+  List.filled_by(count, index => {
+    (a, b) = (rng.below(before + 1 + after) - before, rng.below(before + 1 + after) - before)
+    Span { name: "span {count - index}", first: min(a, b), last: max(a, b) }
+  })
+}
+
 type Few = Int where 0 <= it <= 4
 
+// The model's verdicts ignore the trend and the spans, so this also shows that those change none.
 test "every verdict, count and response agrees with the model" (
   before: Few,
   after: Few,
@@ -243,6 +275,7 @@ test "every verdict, count and response agrees with the model" (
   allows_overlap: Bool,
   limits_swing: Bool,
   subtracts_trend: Bool,
+  span_count: Few,
   seed: Int,
 ) {
   max_swing: evoked.Positive? = if limits_swing { 10.0 } else { none }
@@ -254,6 +287,7 @@ test "every verdict, count and response agrees with the model" (
     allows_overlap,
     max_swing,
     subtracts_trend,
+    spans: random_spans(shortest + before, after, span_count, seed),
   }
 
   _ = compare_run(settings, seed)
