@@ -75,7 +75,8 @@ pub type Averager {
 
 // Panics if the settings have a `problem()`, so ask that first if they come from outside.
 pub fn Averager.new(take settings: Settings) -> Averager {
-  claim rules.are_valid(result.settings)
+  // It only returns for settings that are valid.
+  claim rules.are_valid(old settings)
 
   // It starts empty, with the settings that were asked for.
   claim identical(result.settings, old settings)

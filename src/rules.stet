@@ -145,9 +145,9 @@ spec fn span_mean(values: [F64], span: Span, before: Length) -> F64 {
   values[from..to].sum(value => value / F64(to - from))
 }
 
-// A whole window, less its level or trend.
+// A whole window, less its level or trend. The upper bound only rules out proofs' lists.
 pub spec fn less_baseline(window: [F64], settings: Settings) -> List<F64> {
-  if window.size < settings.before { return [] }
+  if not (settings.before <= window.size <= Size.max_items()) { return [] }
   leveled = less_level(window, settings.before)
   if settings.subtracts_trend { less_slope(leveled, settings.before) } else { leveled }
 }
@@ -166,12 +166,16 @@ pub spec fn less_level(window: [F64], before: Length) -> List<F64> {
 pub spec fn less_slope(leveled: [F64], before: Length) -> List<F64> {
   opaque
 
-  require before <= leveled.size
+  require before <= leveled.size <= Size.max_items()
 
-  n = F64(before)
-  times = range_list(0, leveled.size).map(index => (F64(index) - (n - 1.0) / 2.0) / n)
-  slope = range_list(0, before).sum(index => times[index] * leveled[index]) / ((n - 1.0 / n) / 12.0)
-  range_list(0, leveled.size).map(index => leveled[index] - slope * times[index])
+  products = range_list(0, before).map(index => time_at(index, before) * leveled[index])
+  slope = products.sum() / ((F64(before) - 1.0 / F64(before)) / 12.0)
+  range_list(0, leveled.size).map(index => leveled[index] - slope * time_at(index, before))
+}
+
+// How far an index is from the middle of the first `before`, as a share of their length.
+pub spec fn time_at(index: Size, before: Length) -> F64 {
+  (F64(index) - (F64(before) - 1.0) / 2.0) / F64(before)
 }
 
 // Whether this is the size of the largest reading in any of the windows, or 0 if there are none.

@@ -70,7 +70,11 @@ pub fn Settings.problem(self) -> SettingsProblem? {
   if @subtracts_trend and @before < 2 { return :too_short_for_trend }
 
   var names = Set<Text>()
-  for span in @spans {
+  for index, span in @spans {
+    invariant every name in names {
+      any earlier in @spans[..index] { earlier.name == name }
+    }
+
     if span.first > span.last { return :reversed_span(span) }
     if span.first < -@before or span.last > @after { return :span_outside_window(span) }
     if not names.add(span.name) { return :repeated_span_name(span) }

@@ -4,7 +4,8 @@ import ./rules
 import ./settings { Length, Positive, Settings }
 import ./trigger { Reason }
 
-// Up to this size, the sums that an average keeps fit in an F64, however many windows it has.
+// Up to this size, the sums that an average keeps fit in an F64, however many windows it has. A
+// trend can multiply a reading by the window's width, which still leaves room for 1e17 readings.
 pub const largest_reading = 1e290
 
 // Returns what's wrong with a window's readings, if anything. A missing reading is a NaN.
@@ -70,13 +71,20 @@ fn without_slope(leveled: [F64], before: Length) -> List<F64> {
   claim result.size == leveled.size
   claim identical(result, rules.less_slope(leveled, before))
 
-  // Time runs from the middle of those values, in units of their length. So the products that are
-  // summed can't overflow with huge readings, or vanish with tiny ones, however long `before` is.
-  length = F64(before)
-  times = List.filled_by(leveled.size, index => (F64(index) - (length - 1.0) / 2.0) / length)
-  squared_times = (length - 1.0 / length) / 12.0
-  slope = List.filled_by(before, index => times[index] * leveled[index]).sum() / squared_times
-  List.filled_by(leveled.size, index => leveled[index] - slope * times[index])
+  products = List.filled_by(before, index => fit_time(index, before) * leveled[index])
+  prove identical(
+    products,
+    range_list(0, before).map(index => rules.time_at(index, before) * leveled[index]),
+  )
+  squared_times = (F64(before) - 1.0 / F64(before)) / 12.0
+  slope = products.sum() / squared_times
+  List.filled_by(leveled.size, index => leveled[index] - slope * fit_time(index, before))
+}
+
+// Time runs from the middle of the values that are fitted, in units of their length. So their
+// products with it can't overflow a sum, or vanish if they're tiny, however long `before` is.
+fn fit_time(index: Size, before: Length) -> F64 {
+  (F64(index) - (F64(before) - 1.0) / 2.0) / F64(before)
 }
 
 // Returns the mean of a window's values over each span.
