@@ -45,6 +45,8 @@ pub inline fn through(
   var outcomes = List<Outcome>()
   while ledger.first_position() is some(position) and position <= last {
     decreases ledger.waiting().size
+
+    // Triggers move from the front of the queue to the outcomes, and none is lost on the way.
     invariant (old ledger).waiting() == outcomes.map(outcome => outcome.trigger) + ledger.waiting()
     invariant counts_outcomes(ledger, old ledger, outcomes)
 
