@@ -1,10 +1,12 @@
 # Notes
 
 ## Open questions about the spec
-- **Does "compile as they are" cover a pattern that names every field?** Taken to be no. `Settings`
-  needs fields for the trend and the spans, and a `Point` needs one to follow the rounding rule. They
-  have defaults, so code that builds or reads these records is unaffected. But a pattern that lists
-  all their fields now needs `..`, and printing a whole record shows the new ones.
+- **Does "compile as they are" cover code that depends on a record's exact fields?** Taken to be no.
+  `Settings` needs fields for the trend and the spans, and a `Point` needs one to follow the rounding
+  rule. They have defaults, so code that builds or reads these records is unaffected. But a pattern
+  that lists all their fields now needs `..`, and printing or encoding a whole record shows the new
+  ones. `Settings` also holds a list now, so it isn't `Plain`, and a copy that's edited and then never
+  stored or given to an `Averager` needs the word `copy`.
 
 ## Rules that must always hold
 1. Each of my triggers is exactly one of accepted, pending, or rejected with a reason. None is lost

@@ -2,8 +2,9 @@
 The effect of a deployment, a door opening or a valve closing can be invisible in any one noisy
 trace. This package captures a window of readings around each trigger, subtracts the level
 beforehand, and folds the window into a running mean and spread for the trigger's label. Out come the
-typical response, its peak, its delay and its recovery time. It holds only a short history, and
-rejects windows that are incomplete or disturbed.
+typical response, its peak, its delay and its recovery time. It can also subtract a drift, and
+measure an effect's size over a span of time. It holds only a short history, and rejects windows
+that are incomplete or disturbed.
 
 ## Start here
 Add it to your project with `stet add PATH/TO/THIS/FOLDER local/evoked`. Then:
@@ -59,6 +60,8 @@ accepted, and a verdict is final.
 | `max_swing` | The most that a window's highest and lowest readings may differ. There's no limit by default. |
 | `allows_overlap` | Whether to accept a window that another event's response reaches into. False by default. |
 | `grace` | Further readings to wait for late triggers, which delays each verdict as long. 0 by default. |
+| `subtracts_trend` | Whether to subtract each window's trend in place of its level. It needs `before` to be at least 2. False by default. |
+| `spans` | Ranges of offsets to measure the effect over, each a `Span { name, first, last }`. None by default. |
 
 | Call | What it does |
 |-|-|
@@ -70,6 +73,9 @@ accepted, and a verdict is final.
 | `labels()`, `pending()` | List the labels, and the triggers that are waiting. |
 | `response(label)` | Returns none until a window is accepted. Then it has a `count`, and `points` (or `at(offset)`) with a `mean`, `spread` and `standard_error`. |
 | `response.peak(margin, recovered_within = 0.1)` | Returns the peak's `height`, `standard_error`, `delay` and `recovery`, or none. |
+| `response.spans`, `response.span(name)` | List each span's `Effect` in the settings' order, or return the one with exactly that name, or none. It has a `name`, `mean`, `spread` and `standard_error`. |
+| `point.stands_out(margin)`, `effect.stands_out(margin)` | Whether the mean is more than `margin` standard errors out, and more than rounding error. That takes at least two windows. |
+| `settings.problem()` | Returns what's wrong with the settings, or none. |
 
 ## Why a trigger is rejected
 The first reason that applies is given. Each has a `description` to print.
@@ -87,10 +93,10 @@ The first reason that applies is given. Each has a `description` to print.
 
 ## The peak
 The peak is where the mean is furthest from the level, up or down, from the trigger on. It's reported
-only if it's more than `margin` standard errors out, which takes at least two windows. `delay` runs
-from the trigger to the peak. `recovery` runs from the peak until the mean is back within
-`recovered_within` of the peak's height, with no later point that's outside that band and stands out
-by the margin. It's none if the window ends first.
+only if it's more than `margin` standard errors out, which takes at least two windows, and is more
+than rounding error. `delay` runs from the trigger to the peak. `recovery` runs from the peak until
+the mean is back within `recovered_within` of the peak's height, with no later point that's outside
+that band and stands out by the margin. It's none if the window ends first.
 
 The peak is the best of many points, so choose a generous margin, above all with few windows. This
 is how often normal noise alone gave a peak, in 4,000 trials with `before: 20, after: 50`:
@@ -101,16 +107,88 @@ is how often normal noise alone gave a peak, in 4,000 trials with `before: 20, a
 | 30 | 21% | 1.6% | 0.05% |
 | 300 | 14% | 0.4% | 0% |
 
-Only a level is subtracted, so **a steady drift can pass for a peak** near the window's end. If the
-points before the trigger slope too, remove the trend from your readings first.
+For the same reason, its height overstates an effect in noise. With those settings and 30 windows, a
+lasting step of 3 in noise of 5 gave peaks of 5.1 on average. A span gave 3.0, with a standard error
+of 0.24.
 
-Means are compared as they're computed, rounding and all. So of two that are equal on paper, either
-may be the peak, and windows with no noise can give a peak that's only a rounding error, like 1e-17.
+## The size of an effect, clear of drift
+```stet
+import local/evoked { Averager, Settings, Span }
+
+fn main() {
+  next = Span { name: "next", first: 0, last: 2 }
+  settings = Settings { before: 3, after: 2, subtracts_trend: true, spans: [next] }
+  if settings.problem() is some(problem) { fail problem }
+
+  var averager = Averager(settings)
+  for position in [3, 9] { averager.trigger("deploy", position) }
+  averager.add_all([10.0, 12.0, 14.0, 16.0, 23.0, 20.0])  // It was already climbing.
+  averager.add_all([9.0, 8.0, 7.0, 6.0, 8.0, 4.0])  // It was already falling.
+  averager.finish()
+
+  if averager.response("deploy")?.span("next") is some(effect) {
+    Console.print("effect of {effect.mean.to_fixed(2)}")
+    if effect.standard_error is some(error) { Console.print("standard error {error.to_fixed(2)}") }
+    if effect.stands_out(3.0) { Console.print("it stands out") }
+  }
+}
+```
+```text
+effect of 1.33
+standard error 0.33
+it stands out
+```
+
+**A span** covers the offsets from `first` to `last`, both included, anywhere from `-before` to
+`after`. Spans may overlap, and apply to every label. Each accepted window gives a span one value, its
+mean over those offsets, and the effect has the mean, spread and standard error of those values.
+It's given whether or not there's a peak.
+
+**The trend** is the least-squares straight line through a window's own `before` readings, carried on
+across the whole window. With it on, the points, peak and spans all come from what's left, so "the
+level" above means that line. `max_swing` still judges the readings as they came. With it off, **a
+steady drift can pass for an effect.** With `before: 20, after: 50` and 30 windows, a climb of 0.02 a
+reading in noise of 1 gave a peak at margin 4 in all of 1,000 trials, and in 4 with the trend on.
+
+**A trend widens the standard error,** since the noise in its slope grows as the line is carried on.
+A longer `before` steadies the slope. These are the mean standard errors in 1,000 trials, with 30
+windows, `after: 50` and normal noise of 1:
+
+| `before` | Offset 50, trend off | Offset 50, trend on | Span 0 to 50, trend off | Span 0 to 50, trend on |
+|-:|-:|-:|-:|-:|
+| 10 | 0.19 | 1.13 | 0.062 | 0.614 |
+| 20 | 0.19 | 0.46 | 0.048 | 0.254 |
+| 50 | 0.18 | 0.23 | 0.036 | 0.097 |
+| 100 | 0.18 | 0.19 | 0.031 | 0.056 |
+| 200 | 0.18 | 0.18 | 0.028 | 0.040 |
+
+**A curved drift can still pass for an effect,** and a longer `before` makes that worse. With the
+trend on and a drift of 0.0001 n² added to reading n of those trials, the span stood out at margin 4
+in 0.2% of them with `before: 20`, 11% with 50, and all with 100.
+
+**Bad settings** are refused: `Averager(settings)` panics. If they come from outside, first ask
+`settings.problem()`, whose answer can be printed. It's `too_short_for_trend`, or else `reversed_span`,
+`span_outside_window` or `repeated_span_name`, each of which holds the span at fault.
+
+## Rounding
+Rounding errors can be alike in every window, so they have no spread to give them away. So no point
+or span stands out, at any margin, if the size of its mean is at most
+
+    4e-15 × (before + 1 + after) × the size of the largest reading in the label's accepted windows
+
+That's `response.rounding_limit`, and a mean within it, other than 0, is marked `may_be_rounding`. The
+largest reading is taken to be at least 2.2e-308, below which errors stop shrinking. For 71 readings
+near a billion, the limit is 0.0003. To find a smaller effect than that, subtract a constant from your
+readings first.
+
+The means themselves aren't altered, and are compared as they're computed. So of two that are equal
+on paper, either may be the peak.
 
 ## Memory and speed
 It holds `before + 1 + 2 * after + grace` readings (`after` fewer if you allow overlap), the pending
-triggers, and one average and tally for each label. A billion readings with over a million triggers
-took 12 seconds, in under 1 MB.
+triggers, and one average and tally for each label. An average has a place for each offset and span.
+A billion readings with over a million triggers took 12 seconds, in under 1 MB. Each span adds a pass
+over its offsets for every accepted window.
 
 ## What's proved, and what's tested
 Proved, for calls that return:
@@ -124,15 +202,24 @@ Proved, for calls that return:
 - **A trigger is rejected just when the table above says so,** for the first reason that applies. So an
   accepted window is whole, finite and within `max_swing`. Unless you allow overlap, no other event
   reaches into it, of those reported in its recording by the time of its verdict. Only `finish` gives
-  a verdict while such an event could still be reported in time.
+  a verdict while such an event could still be reported in time. Neither the trend nor any span
+  changes a verdict, or when it comes.
 - **Only accepted windows reach an average.** Each of those calls gives a label's average the window
-  around each trigger that it accepted for that label, less the window's level, and nothing else. If
-  it accepted none, that average is exactly as it was. `trigger` changes no average.
+  around each trigger that it accepted for that label, less the window's level or trend, and nothing
+  else. If it accepted none, that average is exactly as it was. `trigger` changes no average.
 - **A response has one point for each offset,** made from that offset of every accepted window. Its
   count is the label's number of accepted triggers, and each standard error is its point's spread
   over the square root of that count.
+- **It has one effect for each span,** in the settings' order, made from that span's offsets of exactly
+  the same windows as the points. Its standard error comes from the same count. `span(name)` finds an
+  effect just when one has that name.
+- **A point or span stands out** just when it's beyond the margin, and its mean isn't marked as
+  rounding. It's marked just when it's within the limit above and isn't 0, and that limit comes from
+  the label's accepted windows alone.
+- **Bad settings are refused,** and `problem()` objects to no others. The span that it names really has
+  that problem.
 - **The peak** is the earliest of the points furthest from the level, from the trigger on, and its
-  delay is that point's offset. It's reported just when it's beyond the margin. Its recovery time is
+  delay is that point's offset. It's reported just when that point stands out. Its recovery time is
   the least that fits the description above, and is none only if none does. All of that is about the
   means as computed, and not their exact values.
 - **The history** never holds more readings than is said above, and never lets go of one that
@@ -142,10 +229,14 @@ It's also proved that no index or integer arithmetic inside the package can pani
 readings or triggers passes 2^56. Nothing limits the memory that labels and pending triggers take.
 
 Only tested:
-- That the floating-point formulas give accurate levels, means and spreads. The proofs say which
-  readings go into them, and stop there. They're compared with textbook formulas in a model that
-  keeps everything, on random streams, and with exact arithmetic at huge and tiny levels and scales.
-  That model checks the verdicts, counts, peaks and recovery times too.
+- That the floating-point formulas give accurate levels, trends, means and spreads. The proofs say
+  which readings go into them, and stop there. They're compared with textbook formulas in a model that
+  keeps everything, on random streams, and the points with exact arithmetic at huge and tiny levels
+  and scales. That model checks the verdicts, counts, peaks and recovery times too, and that a span's
+  mean is the mean of its points.
+- That, with the trend on, adding a straight line to a window changes only the rounding, and that a
+  line alone never stands out. The line has to be straight to within its own readings' rounding.
+- That the largest readings give finite answers.
 - That a live stream whose triggers are late, but in time, gives the same answers as a recording of it.
 - That, after rounding, no two readings of a window differ by more than its highest and lowest do.
 
