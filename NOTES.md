@@ -1,12 +1,13 @@
 # Notes
 
 ## Open questions about the spec
-- **Does "compile as they are" cover code that depends on a record's exact fields?** Taken to be no.
-  `Settings` needs fields for the trend and the spans, and a `Point` needs one to follow the rounding
-  rule. They have defaults, so code that builds or reads these records is unaffected. But a pattern
-  that lists all their fields now needs `..`, and printing or encoding a whole record shows the new
-  ones. `Settings` also holds a list now, so it isn't `Plain`, and a copy that's edited and then never
-  stored or given to an `Averager` needs the word `copy`.
+- **What becomes of a label's pending triggers when it's closed out?** The ticket doesn't say. Dropping
+  them would break rule 1, and keeping them would leave a tally that isn't all zeros. So they're all
+  rejected, for a new reason, `closed_out`. The tally that's handed back counts them, and their
+  outcomes come with it. That includes triggers that are still to come, and those whose windows are
+  complete but not yet judged, since accepting those early could break rule 3. The cost to old
+  programs is that `Reason.all` has one more at its end, and a `match` that lists every reason needs
+  one more arm.
 
 ## Rules that must always hold
 1. Each of my triggers is exactly one of accepted, pending, or rejected with a reason. None is lost
@@ -28,6 +29,9 @@
 11. Any accepted window gives finite answers.
 12. A trend with `before` of 1, a span that's reversed or outside the window, and two spans of one
     name are refused at the start. Nothing is clipped or ignored.
+13. Closing out one label changes nothing for any other label. So its events, even those that were
+    still pending, overlap other windows just as they would have.
+14. No window that was closed out ever shows in a later response.
 
 ## Other rules that a user would notice
 - Readings after `finish()` are a new recording. Its windows join the same averages and its positions
@@ -40,6 +44,9 @@
 - A rejected trigger still counts as an event that overlaps its neighbors. A duplicate doesn't.
 - A second report of a pending trigger is `too_late`, and not `duplicate`, once it's too late. The
   first stays pending, and isn't disturbed by it.
+- A closed-out label's events also overlap the windows of its own fresh start.
+- A trigger that was rejected as `closed_out` can be reported again, while that's in time. It then
+  belongs to the fresh start, and is neither a duplicate of its first report nor overlapped by it.
 - Outcomes come in order of position, and then of label.
 - Labels and the names of spans are compared exactly as they're written. Either may be empty.
 - Of several problems with the settings, I'm told the trend's, or else that of the first bad span. A
