@@ -214,6 +214,26 @@ pub fn Averager.finish(edit self) -> ignorable List<Outcome> {
   outcomes
 }
 
+// What a label had come to when it was closed out.
+pub data FinalReport {
+  tally: Tally,
+  // It's none if no window was accepted.
+  response: Response?,
+  // The triggers that were still pending, each rejected as `closed_out`. The tally counts them so.
+  outcomes: List<Outcome>,
+}
+
+// Rejects a label's pending triggers, hands back its tally and response, and forgets it, so that a
+// later trigger starts it afresh. The recording goes on, and the label's events still overlap
+// other windows in it.
+pub fn Averager.close_out(edit self, label: Str) -> ignorable FinalReport {
+  last_response = @response(label)
+  outcomes = @ledger.withdraw_all(label)
+  last_tally = @ledger.remove_tally(label)
+  @averages.swap_remove(label)
+  FinalReport { tally: last_tally, response: last_response, outcomes }
+}
+
 // Returns the typical response to a label, or none if it has no accepted trigger.
 pub fn Averager.response(self, label: Str) -> Response? {
   claim (result?.count else 0) == @tally(label).accepted
@@ -257,7 +277,8 @@ pub fn Averager.response(self, label: Str) -> Response? {
 
 pub fn Averager.tally(self, label: Str) -> Tally { @ledger.tally(label) }
 
-// Every label that has had a trigger, in the order in which they were first reported.
+// Every label that has had a trigger, in the order in which they were first reported. Triggers from
+// before a label was closed out don't count.
 pub fn Averager.labels(self) -> List<Text> { @ledger.labels() }
 
 // The triggers that have no verdict yet, earliest first.

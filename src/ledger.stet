@@ -2,13 +2,18 @@
 
 import sorted { Entry, SortedMap }
 import ./tally { Tally }
-import ./trigger { Admission, Reason, Trigger, Verdict }
+import ./trigger { Admission, Outcome, Reason, Trigger, Verdict }
+
+// A trigger is withdrawn if its label is closed out. It has had its verdict, but it's still an
+// event that can overlap others, so it keeps its place in the queue for as long as it would have
+// waited.
+type Standing = pending | withdrawn
 
 pub type Ledger {
-  queue: SortedMap<Trigger, ()>,
+  queue: SortedMap<Trigger, Standing>,
   tallies: Map<Text, Tally>,
-  // The latest position of a trigger that was refused or settled. That's all that needs to be
-  // remembered of those to notice an overlap, as `first_has_neighbor` claims.
+  // The latest position of a trigger that was refused or has left the queue. That's all that needs
+  // to be remembered of those to notice an overlap, as `first_has_neighbor` claims.
   pub readonly latest_closed: Int? = none,
   // For proofs only: every trigger that was reported in this recording, whatever became of it.
   pub readonly events: ProofOnly<List<Trigger>> = proof_only([]),
@@ -56,7 +61,7 @@ pub fn Ledger.admit(edit self, trigger: Trigger, refusal: Reason?) -> Admission 
   }
 
   // An event disturbs its neighbors even if its own window can't be used. But a second report of a
-  // pending trigger is the same event, however late it comes.
+  // queued trigger is the same event, however late it comes.
   @events = proof_only(@events + [trigger])
   if refusal is not none and not @queue.has(trigger) {
     note_closed(edit @latest_closed, trigger.position)
@@ -65,14 +70,14 @@ pub fn Ledger.admit(edit self, trigger: Trigger, refusal: Reason?) -> Admission 
   admission: Admission = match refusal {
     some(reason) => :rejected(reason)
     // The same window twice is no more evidence than once, but would shrink the standard error.
-    none => if @queue.put(trigger, ()) is none { :pending } else { :rejected(:duplicate) }
+    none => if @queue.put(trigger, :pending) == :pending { :rejected(:duplicate) } else { :pending }
   }
 
   @tallies.get_or_insert(trigger.label, Tally()).admit(admission)
   admission
 }
 
-// The position of the earliest pending trigger.
+// The position of the earliest queued trigger, which may have been withdrawn.
 pub fn Ledger.first_position(self) -> Int? {
   claim result == @waiting().first()?.position
   claim if result is some(position) {
@@ -102,6 +107,40 @@ pub fn Ledger.settle_first(edit self, verdict: Verdict) -> Trigger {
   tally.settle(verdict)
   note_closed(edit @latest_closed, entry.key.position)
   entry.key
+}
+
+// Takes the earliest trigger off the queue if it was withdrawn, and returns whether it was.
+pub fn Ledger.skip_withdrawn(edit self) -> Bool {
+  if @queue.first()?.value != :withdrawn { return false }
+
+  entry = @queue.pop_first() else never
+  note_closed(edit @latest_closed, entry.key.position)
+  true
+}
+
+// Rejects each of a label's pending triggers, and returns their outcomes.
+pub fn Ledger.withdraw_all(edit self, label: Str) -> List<Outcome> {
+  // This saves a search of the queue.
+  if @tally(label).pending == 0 { return [] }
+
+  triggers = @pending().filter(trigger => trigger.label == label)
+  for trigger in triggers { @withdraw(trigger) }
+  triggers.map(trigger => Outcome { trigger, verdict: :rejected(:closed_out) })
+}
+
+fn Ledger.withdraw(edit self, trigger: Trigger) {
+  _ = @queue.put(trigger, :withdrawn)
+  edit tally = @tallies.get(trigger.label) else never
+  tally.settle(:rejected(:closed_out))
+}
+
+// Removes a label's tally, and returns it. The other labels keep their order.
+pub fn Ledger.remove_tally(edit self, label: Str) -> Tally {
+  proved require @tally(label).pending == 0
+
+  tally = @tallies.get(label) else return Tally()
+  @tallies.retain((other, _) => other != label)
+  tally
 }
 
 // Whether any trigger but the earliest pending one is in low..=high, a range around that one.
@@ -135,13 +174,13 @@ pub fn Ledger.pending(self) -> List<Trigger> {
   }
 
   proof @queue.is_ascending_when_valid()
-  @queue.keys()
+  @queue.iter().filter_map((trigger, standing) => if standing is :pending { trigger } else { none })
 }
 
 pub fn Ledger.labels(self) -> List<Text> { @tallies.keys() }
 pub fn Ledger.tally(self, label: Str) -> Tally { @tallies.get(label) else Tally() }
 
-spec fn count_for(entries: [Entry<Trigger, ()>], label: Str) -> Int {
+spec fn count_for(entries: [Entry<Trigger, Standing>], label: Str) -> Int {
   entries.count(entry => entry.key.label == label)
 }
 

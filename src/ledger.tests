@@ -26,3 +26,30 @@ test "each trigger is counted once, under its own label" {
   expect tally.rejected_for(:swing_too_large) == 0
   expect ledger.tally("valve").triggers == 0
 }
+
+test "withdrawing a label's triggers rejects each of them once, and no other label's" {
+  var ledger = Ledger()
+  for trigger in [at(9, "door"), at(6, "valve"), at(4, "door")] { _ = ledger.admit(trigger, none) }
+
+  expect ledger.withdraw_all("door").map(it => it.trigger) == [at(4, "door"), at(9, "door")]
+  expect ledger.withdraw_all("door").is_empty()
+  expect ledger.pending() == [at(6, "valve")]
+
+  tally = ledger.tally("door")
+  expect (tally.triggers, tally.pending, tally.rejected_for(:closed_out)) == (2, 0, 2)
+}
+
+test "a withdrawn trigger is still a neighbor, and leaves the queue in its turn" {
+  var ledger = Ledger()
+  for trigger in [at(4, "door"), at(6, "valve"), at(9, "door")] { _ = ledger.admit(trigger, none) }
+  _ = ledger.withdraw_all("door")
+
+  expect ledger.skip_withdrawn()
+  expect not ledger.skip_withdrawn()
+  expect ledger.first_has_neighbor(4, 8) and ledger.first_has_neighbor(5, 9)
+  expect not ledger.first_has_neighbor(5, 8)
+
+  expect ledger.settle_first(:accepted) == at(6, "valve")
+  expect ledger.skip_withdrawn()
+  expect ledger.first_position() is none
+}

@@ -16,6 +16,7 @@ pub table Reason    | description: Str {
   reading_too_large | "a reading in its window is infinite, or too large to average"
   swing_too_large   | "its window swings by more than max_swing"
   overlapped        | "another event's response reaches into its window"
+  closed_out        | "its label was closed out while it was pending"
 }
 
 // What happens to a trigger as it's reported.

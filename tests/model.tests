@@ -2,15 +2,15 @@
 // code.
 
 import evoked {
-  Admission, Averager, Margin, Outcome, Peak, Point, Reason, Settings, Share, Span, Trigger,
-  Verdict,
+  Admission, Averager, Margin, Outcome, Peak, Point, Reason, Response, Settings, Share, Span, Tally,
+  Trigger, Verdict,
 }
 import random
 
-type Step = read(F64) | read_all(List<F64>) | miss | report(Trigger) | finish
+type Step = read(F64) | read_all(List<F64>) | miss | report(Trigger) | finish | close_out(Text)
 
 // A trigger's verdict is none while it's pending.
-data Report { trigger: Trigger, recording: Int, verdict: Verdict? }
+data Report { trigger: Trigger, recording: Int, verdict: Verdict?, is_closed_out: Bool = false }
 
 data Model {
   settings: Settings,
@@ -83,6 +83,30 @@ fn Model.settle(edit self, is_finishing: Bool) -> List<Outcome> {
   outcomes.sorted_by(outcome => (outcome.trigger.position, outcome.trigger.label[..]))
 }
 
+// The reports that a label's tally and response are made of.
+fn Model.reports_for(self, label: Str) -> List<Report> {
+  @reports.filter(report => report.trigger.label == label and not report.is_closed_out)
+}
+
+fn Model.reject_pending(edit self, label: Str) -> List<Outcome> {
+  var outcomes = List<Outcome>()
+  for edit report in @reports {
+    if report.trigger.label == label and report.verdict is none {
+      report.verdict = :rejected(:closed_out)
+      outcomes.push(Outcome { trigger: report.trigger, verdict: :rejected(:closed_out) })
+    }
+  }
+
+  outcomes.sorted_by(outcome => outcome.trigger.position)
+}
+
+// The reports are kept, since their events still happened.
+fn Model.close_out(edit self, label: Str) {
+  for edit report in @reports {
+    if report.trigger.label == label { report.is_closed_out = true }
+  }
+}
+
 fn mean_of(values: [F64]) -> F64 { values.sum() / F64(values.size) }
 
 // The level or the trend of the window around a position, at one offset.
@@ -137,9 +161,8 @@ fn is_significant(point: Point, margin: F64) -> Bool {
 const margins: List<Margin> = [0.0, 1.0, 3.0]
 const shares: List<Share> = [0.0, 0.1, 0.5]
 
-fn expect_same_counts(averager: Averager, model: Model, label: Str) {
-  reports = model.reports.filter(report => report.trigger.label == label)
-  tally = averager.tally(label)
+fn expect_same_counts(tally: Tally, averager: Averager, model: Model, label: Str) {
+  reports = model.reports_for(label)
   expect tally.triggers == reports.size
   expect tally.accepted == reports.count(report => report.verdict is some(:accepted))
   expect tally.pending == reports.count(report => report.verdict is none)
@@ -163,11 +186,11 @@ fn expect_statistics(values: [F64], mean: F64, spread: F64?, standard_error: F64
   expect standard_error is some(error) and error.is_near((variance / F64(values.size)).sqrt(), 1e-9)
 }
 
-fn expect_same_response(averager: Averager, model: Model, label: Str) {
+fn expect_same_response(found: Response?, model: Model, label: Str) {
   Settings { before, after, spans, .. } = model.settings
-  accepted = model.reports.filter(it => it.trigger.label == label and it.verdict == :accepted)
-  expect (averager.response(label) is none) == accepted.is_empty()
-  response = averager.response(label) else return
+  accepted = model.reports_for(label).filter(it => it.verdict == :accepted)
+  expect (found is none) == accepted.is_empty()
+  response = found else return
   expect response.count == accepted.size and response.points.size == before + 1 + after
 
   sizes = accepted.flat_map(report => {
@@ -214,7 +237,7 @@ fn expect_same_response(averager: Averager, model: Model, label: Str) {
 const labels: List<Text> = ["door", "valve"]
 
 // Most steps are ordinary readings, so that plenty of windows are accepted.
-fn random_step(edit rng: random.Rng, position: Int) -> Step {
+fn random_step(edit rng: random.Rng, position: Int, closes_out: Bool) -> Step {
   match rng.below(100) {
     0 => :finish
     1 => if rng.chance(0.5) { :read(F64.nan()) } else { :miss }
@@ -222,14 +245,15 @@ fn random_step(edit rng: random.Rng, position: Int) -> Step {
     3..=20 =>
       :report(Trigger { position: position + rng.between(-6, 6), label: labels[rng.below(2)] })
     21..=23 => :read_all(List.filled_by(rng.below(12), _ => F64(rng.below(12))))
+    24..=26 if closes_out => :close_out(labels[rng.below(2)])
     else => :read(F64(rng.below(12)))
   }
 }
 
-fn compare_run(settings: Settings, seed: Int) -> Averager {
+fn compare_run(settings: Settings, seed: Int, closes_out: Bool = false) -> Averager {
   var averager = Averager(settings), model = Model { settings }, rng = random.new(seed)
   for _ in 0..300 {
-    match random_step(edit rng, model.readings.size) {
+    match random_step(edit rng, model.readings.size, closes_out) {
       :read(reading) => {
         model.readings.push(reading)
         expect averager.add(reading) == model.settle(false)
@@ -246,14 +270,24 @@ fn compare_run(settings: Settings, seed: Int) -> Averager {
         expect averager.trigger(trigger.label, trigger.position) == model.report(trigger)
       }
       :finish => expect averager.finish() == model.settle(true)
+      :close_out(label) => {
+        last = averager.close_out(label)
+        expect last.outcomes == model.reject_pending(label)
+        expect_same_counts(last.tally, averager, model, label)
+        expect_same_response(last.response, model, label)
+        model.close_out(label)
+      }
     }
 
     expect averager.position() == model.readings.size
-    for label in labels { expect_same_counts(averager, model, label) }
+    for label in labels {
+      expect_same_counts(averager.tally(label), averager, model, label)
+    }
   }
 
-  for label in labels { expect_same_response(averager, model, label) }
-  expect averager.labels() == Set.of(model.reports.map(report => report.trigger.label)).keys()
+  for label in labels { expect_same_response(averager.response(label), model, label) }
+  current = model.reports.filter(report => not report.is_closed_out)
+  expect averager.labels() == Set.of(current.map(report => report.trigger.label)).keys()
   averager
 }
 
@@ -290,12 +324,17 @@ test "every verdict, count and response agrees with the model" (
     spans: random_spans(shortest + before, after, span_count, seed),
   }
 
-  _ = compare_run(settings, seed)
+  for closes_out in [false, true] { _ = compare_run(settings, seed, closes_out) }
 }
 
 test "the model's runs reach every reason, and average many windows" {
   settings = Settings { before: 2, after: 1, grace: 1, max_swing: 10.0 }
-  tallies = List.filled_by(20, seed => compare_run(settings, seed).tally("door"))
+  var tallies = List<Tally>()
+  for seed in 0..20 {
+    var averager = compare_run(settings, seed)
+    tallies.push(averager.close_out("door").tally)
+  }
+
   expect tallies.any(tally => tally.accepted >= 5)
   for reason in Reason.all { expect tallies.any(tally => tally.rejected_for(reason) > 0) }
 }

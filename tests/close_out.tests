@@ -1,0 +1,126 @@
+// Closing out a label hands back its last report, and starts it afresh.
+
+import evoked { Averager, Reason, Response, Settings, Span, Tally }
+import ./recordings { expect_means, is_about }
+
+const narrow = Settings { before: 1, after: 1 }
+const two_bumps = [10.0, 14.0, 10.0, 20.0, 26.0, 20.0, 20.0]
+
+fn present(response: Response?) -> Response { response else panic("no window was accepted") }
+
+fn expect_zeros(tally: Tally) {
+  expect (tally.triggers, tally.accepted, tally.pending, tally.rejected) == (0, 0, 0, 0)
+  for reason in Reason.all { expect tally.rejected_for(reason) == 0 }
+}
+
+fn with_two_doors() -> Averager {
+  var averager = Averager(narrow)
+  for position in [1, 4] { averager.trigger("door", position) }
+  averager.add_all(two_bumps)
+  averager
+}
+
+test "closing out a label hands back its tally and response, and forgets it" {
+  var averager = with_two_doors()
+  last = averager.close_out("door")
+  expect (last.tally.triggers, last.tally.accepted) == (2, 2) and last.outcomes.is_empty()
+  expect last.response?.count == 2
+  expect_means(present(last.response), [0.0, 5.0, 0.0])
+
+  peak = last.response?.peak(3.0)
+  expect is_about(peak?.height, 5.0) and is_about(peak?.standard_error, 1.0)
+  expect peak?.delay == 0 and peak?.recovery == 1
+
+  expect_zeros(averager.tally("door"))
+  expect averager.response("door") is none and averager.labels().is_empty()
+  expect averager.position() == 7
+}
+
+test "a later trigger starts the label afresh, and can use readings from before the call" {
+  var averager = with_two_doors()
+  last = averager.close_out("door")
+  averager.trigger("door", 7)
+  averager.add_all([21.0, 20.0, 20.0])
+
+  fresh = present(averager.response("door"))
+  expect averager.tally("door").triggers == 1 and fresh.count == 1
+  expect_means(fresh, [0.0, 1.0, 0.0])
+  expect fresh.points.all(point => point.spread is none)
+
+  expect last.tally.triggers == 2 and last.response?.count == 2
+  expect_means(present(last.response), [0.0, 5.0, 0.0])
+}
+
+test "another label is kept, and a fresh start goes after it in the list" {
+  var averager = Averager(narrow)
+  averager.trigger("door", 1)
+  averager.trigger("valve", 4)
+  averager.add_all(two_bumps)
+  expect averager.close_out("door").tally.accepted == 1
+  expect averager.labels() == ["valve"] and averager.tally("valve").accepted == 1
+  expect_means(present(averager.response("valve")), [0.0, 6.0, 0.0])
+
+  averager.trigger("door", 20)
+  expect averager.labels() == ["valve", "door"]
+}
+
+test "the labels that are left keep their order" {
+  var averager = Averager(narrow)
+  for label in ["valve", "", "pump", "door"] { averager.trigger(label, 0) }
+  averager.close_out("valve")
+  expect averager.labels() == ["", "pump", "door"]
+  averager.close_out("")
+  expect averager.labels() == ["pump", "door"]
+}
+
+test "a label is matched exactly, and its rejections are handed back once" {
+  var averager = Averager(narrow)
+  for position in [0, 4] { averager.trigger("door", position) }
+  averager.add_all([5.0, 5.0, 5.0, 5.0, F64.nan(), 5.0, 5.0])
+
+  unknown = averager.close_out("Door")
+  expect_zeros(unknown.tally)
+  expect unknown.response is none and averager.labels() == ["door"]
+
+  last = averager.close_out("door")
+  expect (last.tally.triggers, last.tally.rejected) == (2, 2) and last.response is none
+  expect last.tally.rejected_for(:before_start) == 1
+  expect last.tally.rejected_for(:missing_reading) == 1
+
+  again = averager.close_out("door")
+  expect_zeros(again.tally)
+  expect again.response is none
+}
+
+test "the rounding limit owes nothing to windows that were closed out" {
+  var averager = Averager(narrow)
+  averager.trigger("door", 1)
+  averager.add_all([1e9, 1e9, 1e9, 0.0])
+  expect averager.close_out("door").tally.accepted == 1
+
+  for position in [4, 7] { averager.trigger("door", position) }
+  averager.add_all([1e-20, 0.0, 0.0, 1e-20, 0.0, 0.0])
+  expect averager.tally("door").accepted == 2
+
+  peak = averager.response("door")?.peak(5.0)
+  expect peak?.height == 1e-20 and peak?.delay == 0 and peak?.recovery == 1
+}
+
+test "a label can be closed out after the recording ends, and its spans start afresh" {
+  next = Span { name: "next", first: 0, last: 2 }
+  var averager = Averager(Settings { before: 3, after: 2, subtracts_trend: true, spans: [next] })
+  for position in [3, 9] { averager.trigger("deploy", position) }
+  averager.add_all([10.0, 12.0, 14.0, 16.0, 23.0, 20.0, 9.0, 8.0, 7.0, 6.0, 8.0, 4.0])
+  averager.finish()
+
+  last = averager.close_out("deploy").response?.span("next")
+  expect is_about(last?.mean, 4.0 / 3.0) and is_about(last?.standard_error, 1.0 / 3.0)
+
+  averager.trigger("deploy", 15)
+  averager.add_all([10.0, 12.0, 14.0, 16.0, 23.0, 20.0])
+  averager.finish()
+
+  fresh = present(averager.response("deploy"))
+  expect fresh.count == 1 and is_about(fresh.span("next")?.mean, 5.0 / 3.0)
+  expect fresh.span("next")?.standard_error is none
+}
