@@ -1,6 +1,7 @@
 // Closing out a label hands back its last report, and starts it afresh.
 
-import evoked { Averager, Reason, Response, Settings, Span, Tally }
+import evoked { Averager, Outcome, Reason, Response, Settings, Span, Tally, Trigger, Verdict }
+import random
 import ./recordings { expect_means, is_about }
 
 const narrow = Settings { before: 1, after: 1 }
@@ -123,4 +124,98 @@ test "a label can be closed out after the recording ends, and its spans start af
   fresh = present(averager.response("deploy"))
   expect fresh.count == 1 and is_about(fresh.span("next")?.mean, 5.0 / 3.0)
   expect fresh.span("next")?.standard_error is none
+}
+
+fn closed_out(position: Int) -> Outcome {
+  Outcome { trigger: Trigger { position, label: "door" }, verdict: :rejected(:closed_out) }
+}
+
+test "pending triggers are rejected, whether their windows are complete, begun or still to come" {
+  var averager = Averager(Settings { ..narrow, grace: 2 })
+  for position in [Int.max_value(), 7, 4, 1] { averager.trigger("door", position) }
+  averager.add_all(two_bumps)
+
+  last = averager.close_out("door")
+  expect last.outcomes == [closed_out(4), closed_out(7), closed_out(Int.max_value())]
+  expect (last.tally.triggers, last.tally.accepted, last.tally.pending) == (4, 1, 0)
+  expect last.tally.rejected_for(:closed_out) == 3
+  expect_means(present(last.response), [0.0, 4.0, 0.0])
+
+  // None of them comes back.
+  expect averager.pending().is_empty() and averager.close_out("door").outcomes.is_empty()
+  expect averager.add_all(two_bumps).is_empty() and averager.finish().is_empty()
+  expect averager.labels().is_empty() and averager.response("door") is none
+}
+
+test "an event that was pending when it was closed out still overlaps just the windows near it" {
+  (position, is_overlapped) = each((3, false), (4, true), (6, true), (7, true), (8, false))
+  label = each("valve", "door")
+  var averager = Averager(narrow)
+  for door in [5, 1000] { averager.trigger("door", door) }
+  averager.close_out("door")
+  averager.trigger(label, position)
+
+  verdict: Verdict = if is_overlapped { :rejected(:overlapped) } else { :accepted }
+  expect averager.add_all(List.filled(12, 0.0)).map(outcome => outcome.verdict) == [verdict]
+}
+
+test "a closed-out event overlaps nothing in the next recording" {
+  var averager = Averager(narrow)
+  averager.trigger("door", 2)
+  averager.close_out("door")
+  averager.finish()
+  averager.trigger("valve", 1)
+  averager.add_all(two_bumps)
+  expect averager.tally("valve").accepted == 1
+}
+
+test "a trigger that was pending can be reported again, but one that was accepted can't" {
+  var averager = Averager(Settings { ..narrow, allows_overlap: each(false, true) })
+  for position in [1, 4] { averager.trigger("door", position) }
+  averager.add_all(two_bumps[..4])
+  expect averager.close_out("door").outcomes == [closed_out(4)]
+
+  expect averager.trigger("door", 1) == :rejected(:too_late)
+  expect averager.trigger("door", 4) == :pending
+  expect averager.trigger("door", 4) == :rejected(:duplicate)
+  averager.add_all(two_bumps[4..])
+  expect averager.response("door")?.count == 1
+  expect_means(present(averager.response("door")), [0.0, 6.0, 0.0])
+}
+
+type Few = Int where 0 <= it <= 3
+
+fn for_valve(outcomes: [Outcome]) -> List<Outcome> {
+  outcomes.filter(outcome => outcome.trigger.label == "valve")
+}
+
+test "another label gets the same answers at the same times as if nothing had been closed out" (
+  before: Few,
+  after: Few,
+  grace: Few,
+  allows_overlap: Bool,
+  seed: Int,
+) {
+  settings = Settings { before: before + 1, after, grace, allows_overlap }
+  var closing = Averager(settings), keeping = Averager(settings), rng = random.new(seed)
+  for _ in 0..400 {
+    position = keeping.position() + rng.between(-6, 12)
+    match rng.below(50) {
+      0 => expect for_valve(closing.finish()) == for_valve(keeping.finish())
+      1..=4 => expect closing.trigger("valve", position) == keeping.trigger("valve", position)
+      5..=9 => {
+        closing.trigger("door", position)
+        keeping.trigger("door", position)
+      }
+      10..=13 => closing.close_out("door")
+      else => {
+        reading = rng.normal()
+        expect for_valve(closing.add(reading)) == for_valve(keeping.add(reading))
+      }
+    }
+
+    expect closing.tally("valve") == keeping.tally("valve")
+  }
+
+  expect closing.response("valve")?.points == keeping.response("valve")?.points
 }
