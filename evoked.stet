@@ -230,6 +230,7 @@ pub fn Averager.close_out(edit self, label: Str) -> ignorable FinalReport {
   last_response = @response(label)
   outcomes = @ledger.withdraw_all(label)
   last_tally = @ledger.remove_tally(label)
+  @ledger.prune_withdrawn(@last_due())
   @averages.swap_remove(label)
   FinalReport { tally: last_tally, response: last_response, outcomes }
 }

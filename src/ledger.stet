@@ -4,21 +4,19 @@ import sorted { Entry, SortedMap }
 import ./tally { Tally }
 import ./trigger { Admission, Outcome, Reason, Trigger, Verdict }
 
-// A trigger is withdrawn if its label is closed out. It has had its verdict, but it's still an
-// event that can overlap others, so it keeps its place in the queue for as long as it would have
-// waited.
-type Standing = pending | withdrawn
-
 pub type Ledger {
-  queue: SortedMap<Trigger, Standing>,
+  queue: SortedMap<Trigger, ()>,
+  // Triggers that were pending when their label was closed out. They're still events that overlap
+  // others, and may be far ahead, where `latest_closed` can't stand for them.
+  withdrawn: SortedMap<Trigger, ()>,
   tallies: Map<Text, Tally>,
-  // The latest position of a trigger that was refused or has left the queue. That's all that needs
-  // to be remembered of those to notice an overlap, as `first_has_neighbor` claims.
+  // The latest position of a trigger that was refused or settled. That's all that needs to be
+  // remembered of those to notice an overlap, as `first_has_neighbor` claims.
   pub readonly latest_closed: Int? = none,
   // For proofs only: every trigger that was reported in this recording, whatever became of it.
   pub readonly events: ProofOnly<List<Trigger>> = proof_only([]),
 }
-  claim @queue.is_valid()
+  claim @queue.is_valid() and @withdrawn.is_valid()
 
   // A label's pending count is the number of its triggers that really are waiting.
   claim every label: Text {
@@ -26,16 +24,23 @@ pub type Ledger {
   }
 
   claim every waiting in @waiting() { @events.has(waiting) }
+  claim every entry in @withdrawn.entries() {
+    @events.has(entry.key) and not @waiting().has(entry.key)
+  }
 
-  // `latest_closed` is the position of a closed trigger, and none of them comes after it.
+  // `latest_closed` is the position of a closed trigger, and only withdrawn ones come after it.
   claim if @latest_closed is some(latest) {
     any event in @events { event.position == latest and not @waiting().has(event) }
   }
   claim every event in @events {
-    @waiting().has(event) or (@latest_closed is some(latest) and event.position <= latest)
+    @waiting().has(event)
+      or @withdrawn.has(event)
+      or (@latest_closed is some(latest) and event.position <= latest)
   }
 
-pub fn Ledger.new() -> Ledger { Ledger { queue: SortedMap.new(), tallies: Map() } }
+pub fn Ledger.new() -> Ledger {
+  Ledger { queue: SortedMap.new(), withdrawn: SortedMap.new(), tallies: Map() }
+}
 
 // Counts a new trigger, and queues it unless there's a reason to refuse it.
 pub fn Ledger.admit(edit self, trigger: Trigger, refusal: Reason?) -> Admission {
@@ -61,7 +66,7 @@ pub fn Ledger.admit(edit self, trigger: Trigger, refusal: Reason?) -> Admission 
   }
 
   // An event disturbs its neighbors even if its own window can't be used. But a second report of a
-  // queued trigger is the same event, however late it comes.
+  // pending trigger is the same event, however late it comes.
   @events = proof_only(@events + [trigger])
   if refusal is not none and not @queue.has(trigger) {
     note_closed(edit @latest_closed, trigger.position)
@@ -70,14 +75,17 @@ pub fn Ledger.admit(edit self, trigger: Trigger, refusal: Reason?) -> Admission 
   admission: Admission = match refusal {
     some(reason) => :rejected(reason)
     // The same window twice is no more evidence than once, but would shrink the standard error.
-    none => if @queue.put(trigger, :pending) == :pending { :rejected(:duplicate) } else { :pending }
+    none => if @queue.put(trigger, ()) is none { :pending } else { :rejected(:duplicate) }
   }
+
+  // A withdrawn trigger that's reported again is the same event, so it doesn't overlap itself.
+  if admission is :pending and not @withdrawn.is_empty() { _ = @withdrawn.remove(trigger) }
 
   @tallies.get_or_insert(trigger.label, Tally()).admit(admission)
   admission
 }
 
-// The position of the earliest queued trigger, which may have been withdrawn.
+// The position of the earliest pending trigger.
 pub fn Ledger.first_position(self) -> Int? {
   claim result == @waiting().first()?.position
   claim if result is some(position) {
@@ -109,15 +117,6 @@ pub fn Ledger.settle_first(edit self, verdict: Verdict) -> Trigger {
   entry.key
 }
 
-// Takes the earliest trigger off the queue if it was withdrawn, and returns whether it was.
-pub fn Ledger.skip_withdrawn(edit self) -> Bool {
-  if @queue.first()?.value != :withdrawn { return false }
-
-  entry = @queue.pop_first() else never
-  note_closed(edit @latest_closed, entry.key.position)
-  true
-}
-
 // Rejects each of a label's pending triggers, and returns their outcomes.
 pub fn Ledger.withdraw_all(edit self, label: Str) -> List<Outcome> {
   // This saves a search of the queue.
@@ -129,9 +128,20 @@ pub fn Ledger.withdraw_all(edit self, label: Str) -> List<Outcome> {
 }
 
 fn Ledger.withdraw(edit self, trigger: Trigger) {
-  _ = @queue.put(trigger, :withdrawn)
+  proved require @waiting().has(trigger)
+
+  _ = @queue.remove(trigger)
+  _ = @withdrawn.put(trigger, ())
   edit tally = @tallies.get(trigger.label) else never
   tally.settle(:rejected(:closed_out))
+}
+
+// Lets `latest_closed` stand for the withdrawn triggers up to this position, so they don't pile up.
+pub fn Ledger.prune_withdrawn(edit self, last: Int) {
+  while @withdrawn.first()?.key.position is some(position) and position <= last {
+    _ = @withdrawn.pop_first()
+    note_closed(edit @latest_closed, position)
+  }
 }
 
 // Removes a label's tally, and returns it. The other labels keep their order.
@@ -151,7 +161,16 @@ pub fn Ledger.first_has_neighbor(self, low: Int, high: Int) -> Bool {
   claim result == any event in @events { event != @waiting()[0] and low <= event.position <= high }
 
   if @latest_closed is some(previous) and previous >= low { return true }
+  if not @withdrawn.is_empty() and @has_withdrawn_in(low, high) { return true }
   @queue.iter().get(1) is some(next) and next.key.position <= high
+}
+
+fn Ledger.has_withdrawn_in(self, low: Int, high: Int) -> Bool {
+  claim result == any entry in @withdrawn.entries() { low <= entry.key.position <= high }
+
+  // The empty label comes before every other.
+  from_low = @withdrawn.iter().at_least(Trigger { position: low, label: "" })
+  from_low.first() is some(next) and next.key.position <= high
 }
 
 // Keeps the triggers that have a verdict from being the neighbors of later ones.
@@ -159,6 +178,7 @@ pub fn Ledger.forget_closed(edit self) {
   proved require @waiting().size == 0
 
   @latest_closed = none
+  @withdrawn.clear()
   @events = proof_only([])
 }
 
@@ -174,13 +194,13 @@ pub fn Ledger.pending(self) -> List<Trigger> {
   }
 
   proof @queue.is_ascending_when_valid()
-  @queue.iter().filter_map((trigger, standing) => if standing is :pending { trigger } else { none })
+  @queue.keys()
 }
 
 pub fn Ledger.labels(self) -> List<Text> { @tallies.keys() }
 pub fn Ledger.tally(self, label: Str) -> Tally { @tallies.get(label) else Tally() }
 
-spec fn count_for(entries: [Entry<Trigger, Standing>], label: Str) -> Int {
+spec fn count_for(entries: [Entry<Trigger, ()>], label: Str) -> Int {
   entries.count(entry => entry.key.label == label)
 }
 

@@ -39,17 +39,17 @@ test "withdrawing a label's triggers rejects each of them once, and no other lab
   expect (tally.triggers, tally.pending, tally.rejected_for(:closed_out)) == (2, 0, 2)
 }
 
-test "a withdrawn trigger is still a neighbor, and leaves the queue in its turn" {
+test "a withdrawn trigger is still a neighbor, even once it's pruned" {
   var ledger = Ledger()
-  for trigger in [at(4, "door"), at(6, "valve"), at(9, "door")] { _ = ledger.admit(trigger, none) }
-  _ = ledger.withdraw_all("door")
+  for trigger in [at(4, ""), at(6, "valve"), at(9, "")] { _ = ledger.admit(trigger, none) }
+  _ = ledger.withdraw_all("")
 
-  expect ledger.skip_withdrawn()
-  expect not ledger.skip_withdrawn()
+  (last, kept) = each((3, 2), (4, 1))
+  ledger.prune_withdrawn(last)
+  expect ledger.withdrawn.size == kept
   expect ledger.first_has_neighbor(4, 8) and ledger.first_has_neighbor(5, 9)
   expect not ledger.first_has_neighbor(5, 8)
 
   expect ledger.settle_first(:accepted) == at(6, "valve")
-  expect ledger.skip_withdrawn()
   expect ledger.first_position() is none
 }

@@ -50,7 +50,6 @@ pub inline fn through(
     invariant (old ledger).waiting() == outcomes.map(outcome => outcome.trigger) + ledger.waiting()
     invariant counts_outcomes(ledger, old ledger, outcomes)
 
-    if ledger.skip_withdrawn() { continue }
     outcomes.push(settle_first(position, edit ledger, edit averages, history, settings))
   }
 
