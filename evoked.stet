@@ -227,11 +227,38 @@ pub data FinalReport {
 // later trigger starts it afresh. The recording goes on, and the label's events still overlap
 // other windows in it.
 pub fn Averager.close_out(edit self, label: Str) -> ignorable FinalReport {
+  // Just this label's triggers stop being pending, and each is returned with its verdict.
+  spec waiting = (old @ledger).waiting()
+  claim @ledger.waiting() == waiting.filter(it => it.label != label)
+  claim result.outcomes.map(it => it.trigger) == waiting.filter(it => it.label == label)
+  claim every outcome in result.outcomes { outcome.verdict == :rejected(:closed_out) }
+
+  // The report loses no trigger and no window.
+  claim ledger.counts_withdrawn(result.tally, (old self).tally(label), result.outcomes.size)
+  claim result.tally.pending == 0
+  claim identical(result.response, (old self).response(label))
+
+  // Nothing is left for a fresh start to build on.
+  claim @tally(label).triggers == 0 and @averages.get(label) is none
+  claim every reason: Reason { @tally(label).rejected_for(reason) == 0 }
+  claim @labels() == (old self).labels().filter(other => other != label)
+
+  // Other labels keep what they have, and all that their verdicts will go by.
+  claim every other: Text {
+    if other != label {
+      identical(@tally(other), (old self).tally(other))
+        and identical(@averages.get(other), (old @averages).get(other))
+    }
+  }
+
+  claim @ledger.events == (old @ledger).events
+  claim identical(self, Averager { ..old self, ledger: @ledger, averages: @averages })
+
   last_response = @response(label)
   outcomes = @ledger.withdraw_all(label)
   last_tally = @ledger.remove_tally(label)
-  @ledger.prune_withdrawn(@last_due())
   @averages.swap_remove(label)
+  @ledger.prune_withdrawn(@last_due())
   FinalReport { tally: last_tally, response: last_response, outcomes }
 }
 

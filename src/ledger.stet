@@ -4,6 +4,8 @@ import sorted { Entry, SortedMap }
 import ./tally { Tally }
 import ./trigger { Admission, Outcome, Reason, Trigger, Verdict }
 
+part proofs/ledger
+
 pub type Ledger {
   queue: SortedMap<Trigger, ()>,
   // Triggers that were pending when their label was closed out. They're still events that overlap
@@ -110,6 +112,8 @@ pub fn Ledger.settle_first(edit self, verdict: Verdict) -> Trigger {
     other == result.label or identical(@tally(other), (old self).tally(other))
   }
 
+  claim @latest_closed == max(result.position, old @latest_closed else result.position)
+
   entry = @queue.pop_first() else never
   edit tally = @tallies.get(entry.key.label) else never
   tally.settle(verdict)
@@ -119,26 +123,53 @@ pub fn Ledger.settle_first(edit self, verdict: Verdict) -> Trigger {
 
 // Rejects each of a label's pending triggers, and returns their outcomes.
 pub fn Ledger.withdraw_all(edit self, label: Str) -> List<Outcome> {
+  claim @waiting() == (old self).waiting().filter(it => it.label != label)
+  claim result.map(it => it.trigger) == (old self).waiting().filter(it => it.label == label)
+  claim every outcome in result { outcome.verdict == :rejected(:closed_out) }
+  claim @tally(label).pending == 0 and withdraws(self, old self, label, result.size)
+
   // This saves a search of the queue.
   if @tally(label).pending == 0 { return [] }
 
   triggers = @pending().filter(trigger => trigger.label == label)
-  for trigger in triggers { @withdraw(trigger) }
+  spec entries = @queue.entries()
+  @queue.retain((trigger, _) => trigger.label != label)
+  prove identical(@queue.entries(), without_label(entries, label))
+  proof keys_without_label(entries, label)
+  prove triggers.size == count_for(entries, label) by { count_is_size(entries, label) }
+  prove every other: Text {
+    count_for(@queue.entries(), other) == if other == label { 0 } else { count_for(entries, other) }
+  } by {
+    count_without_label(entries, label, other)
+  }
+
+  for index, trigger in triggers {
+    invariant @withdrawn.is_valid()
+    invariant every event: Trigger {
+      @withdrawn.has(event) == ((old @withdrawn).has(event) or triggers[..index].has(event))
+    }
+
+    _ = @withdrawn.put(trigger, ())
+  }
+
+  edit tally = @tallies.get(label) else never
+  for count in 0..triggers.size {
+    invariant counts_withdrawn(tally, (old self).tally(label), count)
+
+    tally.settle(:rejected(:closed_out))
+  }
+
   triggers.map(trigger => Outcome { trigger, verdict: :rejected(:closed_out) })
-}
-
-fn Ledger.withdraw(edit self, trigger: Trigger) {
-  proved require @waiting().has(trigger)
-
-  _ = @queue.remove(trigger)
-  _ = @withdrawn.put(trigger, ())
-  edit tally = @tallies.get(trigger.label) else never
-  tally.settle(:rejected(:closed_out))
 }
 
 // Lets `latest_closed` stand for the withdrawn triggers up to this position, so they don't pile up.
 pub fn Ledger.prune_withdrawn(edit self, last: Int) {
+  claim every entry in @withdrawn.entries() { entry.key.position > last }
+  claim @latest_closed == old @latest_closed or (@latest_closed else last) <= last
+
   while @withdrawn.first()?.key.position is some(position) and position <= last {
+    decreases @withdrawn.size
+
     _ = @withdrawn.pop_first()
     note_closed(edit @latest_closed, position)
   }
@@ -147,6 +178,12 @@ pub fn Ledger.prune_withdrawn(edit self, last: Int) {
 // Removes a label's tally, and returns it. The other labels keep their order.
 pub fn Ledger.remove_tally(edit self, label: Str) -> Tally {
   proved require @tally(label).pending == 0
+
+  claim identical(result, (old self).tally(label)) and identical(@tally(label), Tally())
+  claim @labels() == (old self).labels().filter(other => other != label)
+  claim every other: Text {
+    other == label or identical(@tally(other), (old self).tally(other))
+  }
 
   tally = @tallies.get(label) else return Tally()
   @tallies.retain((other, _) => other != label)
@@ -199,6 +236,25 @@ pub fn Ledger.pending(self) -> List<Trigger> {
 
 pub fn Ledger.labels(self) -> List<Text> { @tallies.keys() }
 pub fn Ledger.tally(self, label: Str) -> Tally { @tallies.get(label) else Tally() }
+
+// This many of a label's triggers were rejected as closed out, and no other label was touched.
+spec fn withdraws(now: Ledger, was: Ledger, label: Str, count: Int) -> Bool {
+  counts_withdrawn(now.tally(label), was.tally(label), count)
+    and now.labels() == was.labels()
+    and every other: Text {
+      other == label or identical(now.tally(other), was.tally(other))
+    }
+}
+
+pub spec fn counts_withdrawn(now: Tally, was: Tally, count: Int) -> Bool {
+  now.triggers == was.triggers
+    and now.accepted == was.accepted
+    and now.pending == was.pending - count
+    and every reason: Reason {
+      now.rejected_for(reason)
+        == was.rejected_for(reason) + if reason is :closed_out { count } else { 0 }
+    }
+}
 
 spec fn count_for(entries: [Entry<Trigger, ()>], label: Str) -> Int {
   entries.count(entry => entry.key.label == label)
