@@ -69,6 +69,7 @@ accepted, and a verdict is final.
 | `add(reading)`, `add_all(readings)` | Returns an outcome, accepted or rejected, for each trigger whose wait has just ended. |
 | `add_missing()` | Does the same for a reading that never came. A NaN also counts as missing. |
 | `finish()` | Ends the recording, and returns the outcome of every trigger that was still pending. |
+| `close_out(label)` | Returns the label's last `tally` and `response`, with the `outcomes` of its pending triggers, and forgets it. |
 | `tally(label)` | Counts the label's `triggers`, `accepted`, `pending` and `rejected`, and has `rejected_for(reason)`. |
 | `labels()`, `pending()` | List the labels, and the triggers that are waiting. |
 | `response(label)` | Returns none until a window is accepted. Then it has a `count`, and `points` (or `at(offset)`) with a `mean`, `spread` and `standard_error`. |
@@ -85,6 +86,7 @@ The first reason that applies is given. Each has a `description` to print.
 | `before_start` | Its window begins before the recording does. |
 | `too_late` | It was reported after its window and the grace period had passed. |
 | `duplicate` | The same label is already pending at that position. |
+| `closed_out` | Its label was closed out while it was pending, so its window was never judged. |
 | `after_end` | The recording was finished before its window was complete. |
 | `missing_reading` | A reading in its window is missing. |
 | `reading_too_large` | A reading is infinite, or beyond ±1e290, where the sums could overflow. |
@@ -170,6 +172,45 @@ in 0.2% of them with `before: 20`, 11% with 50, and all with 100.
 `settings.problem()`, whose answer can be printed. It's `too_short_for_trend`, or else `reversed_span`,
 `span_outside_window` or `repeated_span_name`, each of which holds the span at fault.
 
+## Closing out a label
+When a valve is replaced, a day's report is due or a release is retired, close out its label. You
+can do that during a recording or after its end.
+
+```stet
+import local/evoked { Averager, Settings }
+
+fn main() {
+  var averager = Averager(Settings { before: 1, after: 1 })
+  for position in [1, 4, 7] { averager.trigger("valve", position) }
+  averager.add_all([10.0, 14.0, 10.0, 20.0, 26.0, 20.0, 20.0, 25.0])
+
+  last = averager.close_out("valve")  // It's being replaced.
+  Console.print("{last.tally.accepted} accepted, {last.outcomes.size} cut off")
+  if last.response?.peak(3.0) is some(peak) { Console.print("peak of {peak.height}") }
+  Console.print("{averager.labels().size} labels left")
+}
+```
+```text
+2 accepted, 1 cut off
+peak of 5
+0 labels left
+```
+
+You get a `FinalReport`, which never changes. Its `response` is none if no window was accepted. The
+label is left with no response and a tally of zeros, isn't in `labels()`, and its average is freed. A
+later trigger starts it afresh, at the end of the list. Labels are matched exactly, and closing out
+an unknown one returns zeros and changes nothing.
+
+**The label's pending triggers are rejected as `closed_out`.** The report's tally counts them, and its
+`outcomes` list them. That includes those that are still to come, and those whose windows are complete
+but have no verdict yet. To have them judged for the last report, wait for their verdicts first, or
+call `finish()` if the data has ended. To give one to the fresh start, report it again while it's
+still in time.
+
+**The recording goes on.** Positions carry on, and a new window may use readings from before the call.
+The label's events still happened, so they overlap other windows just as they would have, even those
+of its own fresh start.
+
 ## Rounding
 Rounding errors can be alike in every window, so they have no spread to give them away. So no point
 or span stands out, at any margin, if the size of its mean is at most
@@ -190,23 +231,37 @@ triggers, and one average and tally for each label. An average has a place for e
 A billion readings with over a million triggers took 12 seconds, in under 1 MB. Each span adds a pass
 over its offsets for every accepted window.
 
+Triggers that a close-out rejects are held as events until `finish()`, or a later close-out once their
+wait would have ended. Thirty million labels, each closed out before the next began, took 20 seconds,
+in under 1 MB. A close-out makes a pass over the labels, and over the pending triggers if the label has
+any. That took 0.02 s with a million labels, and 1 s with ten million pending. So close labels out as
+you go: clearing a backlog of 10,000 took 0.3 s, but one of 100,000 took 38 s. The tables keep their
+empty places for later labels.
+
 ## What's proved, and what's tested
 Proved, for calls that return:
 - **Every trigger is accounted for.** Each is counted once under its label, and a label's accepted,
   pending and rejected counts add up to its triggers. The pending count is the number that really
   are waiting, which is 0 after `finish()`. The other counts, including those by reason, follow the
-  verdicts that you were given. `labels()` has each label once, in the order of first reports.
-- **You're told each outcome once, on time.** `add`, `add_missing`, `add_all` and `finish` return just
-  the triggers that stopped being pending, in order of position and then of label. None waits longer
-  than is said above, and only `finish` ends a wait early.
+  verdicts that you were given. `labels()` has each label once, in the order of first reports. A
+  close-out starts all that afresh for its label.
+- **You're told each outcome once, on time.** `add`, `add_missing`, `add_all`, `finish` and
+  `close_out` return just the triggers that stopped being pending, in order of position and then of
+  label. None waits longer than is said above, and only `finish` and `close_out` end a wait early.
 - **A trigger is rejected just when the table above says so,** for the first reason that applies. So an
   accepted window is whole, finite and within `max_swing`. Unless you allow overlap, no other event
-  reaches into it, of those reported in its recording by the time of its verdict. Only `finish` gives
-  a verdict while such an event could still be reported in time. Neither the trend nor any span
+  reaches into it, of those reported in its recording by the time of its verdict. Only `finish` judges
+  a window while such an event could still be reported in time. Neither the trend nor any span
   changes a verdict, or when it comes.
 - **Only accepted windows reach an average.** Each of those calls gives a label's average the window
   around each trigger that it accepted for that label, less the window's level or trend, and nothing
   else. If it accepted none, that average is exactly as it was. `trigger` changes no average.
+- **Closing out hands back everything, and keeps no window.** The report has the label's response as it
+  stood, and its tally with just the pending triggers moved to `closed_out`. The label is left with no
+  average, a tally of zeros and no place in the list, so a later response is made only of windows
+  that are accepted later.
+- **Closing out leaves other labels alone.** Their tallies, averages, pending triggers and order are as
+  they were, and so are the readings and events that later verdicts go by.
 - **A response has one point for each offset,** made from that offset of every accepted window. Its
   count is the label's number of accepted triggers, and each standard error is its point's spread
   over the square root of that count.
@@ -238,6 +293,8 @@ Only tested:
   line alone never stands out. The line has to be straight to within its own readings' rounding.
 - That the largest readings give finite answers.
 - That a live stream whose triggers are late, but in time, gives the same answers as a recording of it.
+- That a whole run with close-outs gives another label the same answers, at the same times, as one
+  without them, and that an accepted trigger is refused if it's reported again after a close-out.
 - That, after rounding, no two readings of a window differ by more than its highest and lowest do.
 
 Checked at run time, where a failure would be a panic: that the settings, margins and shares that you
