@@ -239,6 +239,10 @@ you go: clearing a backlog of 10,000 took 0.3 s, but one of 100,000 took 38 s. T
 empty places for later labels.
 
 ## What's proved, and what's tested
+The proofs say which readings go into each level, trend, mean and spread. **That the formulas make the
+right numbers of them is only tested.** So the rules on peaks and standing out are about the means as
+they're computed, and not their exact values.
+
 Proved, for calls that return:
 - **Every trigger is accounted for.** Each is counted once under its label, and a label's accepted,
   pending and rejected counts add up to its triggers. The pending count is the number that really
@@ -248,18 +252,18 @@ Proved, for calls that return:
 - **You're told each outcome once, on time.** `add`, `add_missing`, `add_all`, `finish` and
   `close_out` return just the triggers that stopped being pending, in order of position and then of
   label. None waits longer than is said above, and only `finish` and `close_out` end a wait early.
-- **A trigger is rejected just when the table above says so,** for the first reason that applies. So an
-  accepted window is whole, finite and within `max_swing`. Unless you allow overlap, no other event
-  reaches into it, of those reported in its recording by the time of its verdict. Only `finish` judges
-  a window while such an event could still be reported in time. Neither the trend nor any span
-  changes a verdict, or when it comes.
-- **Only accepted windows reach an average.** Each of those calls gives a label's average the window
-  around each trigger that it accepted for that label, less the window's level or trend, and nothing
-  else. If it accepted none, that average is exactly as it was. `trigger` changes no average.
-- **Closing out hands back everything, and keeps no window.** The report has the label's response as it
-  stood, and its tally with just the pending triggers moved to `closed_out`. The label is left with no
-  average, a tally of zeros and no place in the list, so a later response is made only of windows
-  that are accepted later.
+- **A trigger is rejected just when the table of reasons says so,** for the first that applies. So an
+  accepted window is whole, finite and within `max_swing`. Neither the trend nor any span changes a
+  verdict, or when it comes.
+- **No other event reaches into an accepted window,** unless you allow overlap. That covers the events
+  that you report in time, during the window's own recording. It doesn't cover one that's too late, or
+  that you report after `finish()`.
+- **Only accepted windows reach an average.** A label's average gains the window around each of its
+  accepted triggers, less the window's level or trend. Nothing else changes it, but for a close-out.
+- **Closing out hands back the label's response and tally, and forgets them.** The response is as it
+  stood, so it has no pending trigger's window. The tally counts those triggers as `closed_out`. The
+  label is left with no average, a tally of zeros and no place in the list. A later response is made
+  only of windows that are accepted later, which can include a pending one that you report again.
 - **Closing out leaves other labels alone.** Their tallies, averages, pending triggers and order are as
   they were, and so are the readings and events that later verdicts go by.
 - **A response has one point for each offset,** made from that offset of every accepted window. Its
@@ -268,27 +272,26 @@ Proved, for calls that return:
 - **It has one effect for each span,** in the settings' order, made from that span's offsets of exactly
   the same windows as the points. Its standard error comes from the same count. `span(name)` finds an
   effect just when one has that name.
-- **A point or span stands out** just when it's beyond the margin, and its mean isn't marked as
-  rounding. It's marked just when it's within the limit above and isn't 0, and that limit comes from
-  the label's accepted windows alone.
+- **A point or span stands out** just when its mean is beyond both the margin and the rounding limit.
+  That limit comes from the label's accepted windows alone. It isn't proved to cover every rounding
+  error, and over millions of windows one can exceed it (see REVIEWS.md).
 - **Bad settings are refused,** and `problem()` objects to no others. The span that it names really has
   that problem.
 - **The peak** is the earliest of the points furthest from the level, from the trigger on, and its
   delay is that point's offset. It's reported just when that point stands out. Its recovery time is
-  the least that fits the description above, and is none only if none does. All of that is about the
-  means as computed, and not their exact values.
-- **The history** never holds more readings than is said above, and never lets go of one that
+  the least that fits the rule under "The peak", and is none only if no time fits.
+- **The history** never holds more readings than "Memory and speed" says, and never lets go of one that
   a pending trigger's window needs.
 
 It's also proved that no index or integer arithmetic inside the package can panic, unless a count of
-readings or triggers passes 2^56. Nothing limits the memory that labels and pending triggers take.
+readings or triggers passes 2^56. Nothing limits the memory that labels, or pending and closed-out
+triggers, take.
 
 Only tested:
-- That the floating-point formulas give accurate levels, trends, means and spreads. The proofs say
-  which readings go into them, and stop there. They're compared with textbook formulas in a model that
-  keeps everything, on random streams, and the points with exact arithmetic at huge and tiny levels
-  and scales. That model checks the verdicts, counts, peaks and recovery times too, and that a span's
-  mean is the mean of its points.
+- The formulas for levels, trends, means and spreads. They're compared with textbook ones in a model
+  that keeps everything, on random streams. That model checks the verdicts, counts, peaks and recovery
+  times too, and that a span's mean is the mean of its points. The points are also compared with exact
+  arithmetic, at huge and tiny levels and scales.
 - That, with the trend on, adding a straight line to a window changes only the rounding, and that a
   line alone never stands out. The line has to be straight to within its own readings' rounding.
 - That the largest readings give finite answers.
