@@ -60,3 +60,65 @@ Each of these follows README.md or NOTES.md, but could hurt a user.
 7. **No margin protects a few windows of coarse readings.** With `before` 20, `after` 50 and readings
    of 0 or 1 at random, there was a peak at margin 1,000 in 129 of 1,000 trials with two windows, 20
    with three, and none with five.
+
+## 2027-01-08, at f8b50fa
+A second look, where the review above didn't go. The code hasn't changed, so its two bugs are still
+open. Tried from a separate project, which took the package by `stet add`:
+- README.md's figures for noise, steps, trends and curved drift, with new seeds. All agreed, to within
+  chance. A billion readings took 13.5 s, in a process of 1.7 MB.
+- Memory and time: five million triggers in order, reversed and shuffled, 20,000 spans, and running on
+  after a backlog of labels or triggers was closed out. None was slow. 300 labels with wide windows
+  took 476 MB if kept, and 9 MB if closed out.
+- Four tasks sharing one Averager, a copy made mid-window, triggers at Int's limits, odd labels and span
+  names (empty, newlines, look-alike accents), labels of a megabyte, the demo, and `stet release`. All
+  were right.
+- Dense triggers in wide windows, spans whose exact mean is 0, and lines, limits and bands that meet
+  rounding. Those gave what follows.
+
+Unless it says otherwise, `before` and `after` are 1, and the other settings have their defaults.
+
+### Bugs
+**1. A burst of triggers in wide windows takes minutes, though none of them is averaged.**
+- Input: a 1 kHz sensor with a minute on each side, whose switch sticks for ten minutes. That's `before`
+  and `after` of 60,000, and 720,001 random readings from 0 to 1. Report "door" just before each of
+  readings 60,000 to 659,999, and finish.
+- Right: seconds. All 600,000 are `overlapped`, and the readings are under 6 MB. README.md names no cost
+  for a rejected window. With `before` and `after` of 60, as many triggers take 0.2 s.
+- Seen: the right verdicts, after 219 s, with nothing else running. With 6,000 on each side, it's 26 s.
+  Spaced triggers do it too: 300,000 that are 60 apart, with 86,400 on each side, took 192 s on a shared
+  machine.
+
+**2. With only three windows, rounding error alone makes a long span stand out.** This is minor, since
+it takes a margin of almost 0. It doesn't stand out at 1e-6. But unlike bug 2 above, and the exception
+in README.md, it doesn't take millions of windows, and no point has any error.
+- Input: `before` 2, `after` 86,400, trend on, and a span from 0 to 86,400. Three windows are all zeros,
+  but for 78, 97 and -175 at offset -1. Finish, and ask whether the span `stands_out(0.0)`.
+- Right: no. The exact mean is 0, as is every point's computed mean. See rules 7 and 9 of NOTES.md.
+- Seen: it stands out. The mean is -8.4e-8, and the `rounding_limit` is 6.0e-8. That happened for 6 of
+  2,314 random triples with a sum of 0, and for none at six other widths.
+
+### For the owner to decide
+Each of these follows README.md or NOTES.md, but could hurt a user.
+1. **README.md's advice to subtract a constant can make a straight line stand out.** With `before` 20,
+   `after` 50, trend on and triggers at 100, 200 and so on to 3,000, let reading n be 1e9 + 0.02 n. There's
+   no peak. Subtract 1e9 from each, as "Rounding" says to, and there's a peak of -1.1e-7 at a margin of a
+   million. The readings keep their errors, but the limit shrinks. The line 20.1 + 0.02 n also gives a
+   peak at margin 5 if it's been through an F32, and one of -0.075 if it's rounded to tenths.
+2. **One stuck window hides every peak until the label is closed out.** With `max_swing` 50, take 99
+   windows of 20, 25, 20, and one that's all 9.9e37, which many instruments send for an overload. It has
+   no swing, so it's accepted. The mean at offset 0 is 4.95, but the `rounding_limit` is 1.2e24, and
+   `peak(4.0)` is none. With -9999 in its place, the peak is found.
+3. **In a wide window, the rounding limit hides an exact effect.** With `before` 600 and `after` 3,000,
+   take 30 windows of 1e12, with 10 more at offset 5. Every sum is exact, but the limit is 14.4, so
+   there's no peak. README.md's cure is the advice in 1.
+4. **`max_swing` can remove the effect that's being measured.** With `before` 20, `after` 50 and noise of
+   4, let one event in five cause a lasting step of 20. Over 10,000 events, a span from 0 to 50 is 4.2.
+   With `max_swing` 30, it's 0.00 with a standard error of 0.01. Only the tally's rejections hint at
+   that, and README.md doesn't warn of it.
+5. **Rounding decides the edge of a band or a limit.** With `after` 2, two windows of 100, 101, 100.1,
+   100.1 have a recovery of 1, but two of 20, 21, 20.1, 20.1 have none. With `before` and `after` 2, two
+   of 20.1, 20.3, 25, 20.2, 20.2 have none at `recovered_within` 0, though what's left is within the
+   rounding limit. A `max_swing` of 0.3 accepts 20.1 to 20.4, and rejects 20 to 20.3.
+6. **An event can't have two labels.** Report both "deploy" and "release 12" at 1 and at 4, add
+   0, 5, 0 twice, and finish. All four are `overlapped`. The only way round it in one Averager is
+   `allows_overlap`, which also lets disturbed windows in.
