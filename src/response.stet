@@ -165,6 +165,9 @@ pub fn Response.span(self, name: Str) -> Effect? {
 // tie. Returns none unless that point stands out by the margin, which takes at least two windows.
 // The response is over once the mean is back within `recovered_within` of the peak's height.
 pub fn Response.peak(self, margin: Margin, recovered_within: Share = 0.1) -> Peak? {
+  // There's a peak just when some point from the trigger on stands out.
+  claim (result is not none) == any point in @points[@before..] { is_beyond(point, margin) }
+
   // A peak is one of the response's own points, and it's beyond the margin and rounding.
   claim if result is some(peak) {
     @before + peak.delay < @points.size
@@ -174,22 +177,17 @@ pub fn Response.peak(self, margin: Margin, recovered_within: Share = 0.1) -> Pea
       and not rules.is_only_rounding(peak.height, @rounding_limit)
   }
 
-  // Nothing from the trigger on is further from the level.
+  // Nothing that stands out from the trigger on is further from the level.
   claim if result is some(peak) {
-    every point in @points[@before..] { not (point.mean.abs() > peak.height.abs()) }
+    every point in @points[@before..] {
+      not is_beyond(point, margin) or point.mean.abs() <= peak.height.abs()
+    }
   }
 
-  // Its delay is that point's offset, and no earlier point from the trigger on is as far out.
+  // Its delay is that point's offset, and no earlier one that stands out is as far out.
   claim if result is some(peak) {
     @points[@before + peak.delay].offset == peak.delay
-      and is_first_furthest(@points[@before..], peak.delay)
-  }
-
-  // It's withheld only if the earliest of the furthest points falls short of the margin.
-  claim if result is none {
-    any index, top in @points[@before..] {
-      not is_beyond(top, margin) and is_first_furthest(@points[@before..], index)
-    }
+      and is_peak(@points[@before..], peak.delay, margin)
   }
 
   // The recovery time runs from the peak to the first point at which the response is over.
@@ -262,6 +260,15 @@ spec fn is_beyond(point: Point, margin: F64) -> Bool {
   point.standard_error is some(error)
     and point.mean.abs() > margin * error
     and not point.may_be_rounding
+}
+
+// The point at `top` stands out. No other that does is further out, and no earlier one is as far.
+spec fn is_peak(points: [Point], top: Int, margin: F64) -> Bool {
+  0 <= top < points.size and is_beyond(points[top], margin) and every index, point in points {
+    not is_beyond(point, margin)
+      or point.mean.abs() < points[top].mean.abs()
+      or (point.mean.abs() == points[top].mean.abs() and index >= top)
+  }
 }
 
 // No point is further from the level than the one at `top`, and no earlier one is as far.

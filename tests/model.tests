@@ -137,8 +137,8 @@ fn Model.value(self, position: Int, offset: Int) -> F64 {
 // Tries every candidate against the README's words.
 fn plain_peak(points: [Point], margin: F64, share: F64) -> Peak? {
   aftermath = points.filter(point => point.offset >= 0)
-  top = try aftermath.first_where(point => aftermath.all(it => it.mean.abs() <= point.mean.abs()))
-  if not is_significant(top, margin) { return none }
+  clear = aftermath.filter(point => is_significant(point, margin))
+  top = try clear.first_where(point => clear.all(it => it.mean.abs() <= point.mean.abs()))
 
   band = share * top.mean.abs()
   end = aftermath.first_where(point => {
