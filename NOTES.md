@@ -18,7 +18,8 @@
 4. A label's response is the mean and spread of its own accepted windows, each lined up on its
    trigger, less the level before that trigger. With the trend on, it's less the least-squares line
    through the window's `before` readings instead.
-5. I'm told of a peak only when it stands out from its standard error by the margin that I chose.
+5. I'm told of a peak just when some point from the trigger on stands out from its standard error by
+   the margin that I chose, and the peak is such a point.
 6. However long I run, only a short history of readings is held.
 7. A mean that's small enough to be only rounding error never stands out, at any margin.
 8. With the trend on, adding a straight line to a window changes nothing that it contributes, beyond
@@ -51,7 +52,5 @@
 - Labels and the names of spans are compared exactly as they're written. Either may be empty.
 - Of several problems with the settings, I'm told the trend's, or else that of the first bad span. A
   span that's both reversed and outside the window is called reversed.
-- Of peaks whose computed means are equal, the earliest is taken. If the furthest point doesn't stand
-  out, there's no peak, even when a smaller one does.
 - Where all the windows agree exactly, the standard error is 0, and any mean that's beyond the
   rounding limit stands out by any finite margin. Nothing stands out by an infinite one.

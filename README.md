@@ -94,24 +94,25 @@ The first reason that applies is given. Each has a `description` to print.
 | `overlapped` | Another event, of any label, is up to `before + after` readings earlier or `after` later. |
 
 ## The peak
-The peak is where the mean is furthest from the level, up or down, from the trigger on. It's reported
-only if it's more than `margin` standard errors out, which takes at least two windows, and is more
-than rounding error. `delay` runs from the trigger to the peak. `recovery` runs from the peak until
+A point stands out if its mean is more than `margin` standard errors out, which takes at least two
+windows, and is more than rounding error. Of the points from the trigger on that stand out, the peak
+is the furthest from the level, up or down, and the earliest of a tie. There's none only if none of
+them stands out. `delay` runs from the trigger to the peak. `recovery` runs from the peak until
 the mean is back within `recovered_within` of the peak's height, with no later point that's outside
 that band and stands out by the margin. It's none if the window ends first.
 
 The peak is the best of many points, so choose a generous margin, above all with few windows. This
-is how often normal noise alone gave a peak, in 4,000 trials with `before: 20, after: 50`:
+is how often normal noise alone gave a peak, in 40,000 trials with `before: 20, after: 50`:
 
 | Windows | Margin 3 | Margin 4 | Margin 5 |
 |-:|-:|-:|-:|
-| 5 | 43% | 22% | 11% |
-| 30 | 21% | 1.6% | 0.05% |
-| 300 | 14% | 0.4% | 0% |
+| 5 | 87% | 56% | 31% |
+| 30 | 24% | 2.1% | 0.14% |
+| 300 | 14% | 0.4% | 0.01% |
 
 For the same reason, its height overstates an effect in noise. With those settings and 30 windows, a
-lasting step of 3 in noise of 5 gave peaks of 5.1 on average. A span gave 3.0, with a standard error
-of 0.24.
+lasting step of 3 in noise of 5 gave peaks of 5.1 on average at margin 4. A span gave 3.0, with a
+standard error of 0.24.
 
 ## The size of an effect, clear of drift
 ```stet
@@ -150,7 +151,7 @@ It's given whether or not there's a peak.
 across the whole window. With it on, the points, peak and spans all come from what's left, so "the
 level" above means that line. `max_swing` still judges the readings as they came. With it off, **a
 steady drift can pass for an effect.** With `before: 20, after: 50` and 30 windows, a climb of 0.02 a
-reading in noise of 1 gave a peak at margin 4 in all of 1,000 trials, and in 4 with the trend on.
+reading in noise of 1 gave a peak at margin 4 in all of 1,000 trials, and in 13 with the trend on.
 
 **A trend widens the standard error,** since the noise in its slope grows as the line is carried on.
 A longer `before` steadies the slope. These are the mean standard errors in 1,000 trials, with 30
@@ -277,9 +278,9 @@ Proved, for calls that return:
   error, and over millions of windows one can exceed it (see REVIEWS.md).
 - **Bad settings are refused,** and `problem()` objects to no others. The span that it names really has
   that problem.
-- **The peak** is the earliest of the points furthest from the level, from the trigger on, and its
-  delay is that point's offset. It's reported just when that point stands out. Its recovery time is
-  the least that fits the rule under "The peak", and is none only if no time fits.
+- **There's a peak just when some point from the trigger on stands out.** It's the earliest of the
+  furthest such points, and its delay is that point's offset. Its recovery time is the least that
+  fits the rule under "The peak", and is none only if no time fits.
 - **The history** never holds more readings than "Memory and speed" says, and never lets go of one that
   a pending trigger's window needs.
 

@@ -161,8 +161,8 @@ pub fn Response.span(self, name: Str) -> Effect? {
   @spans.first_where(effect => effect.name == name)
 }
 
-// Finds where the mean is furthest from the level, from the trigger on, and takes the earliest of a
-// tie. Returns none unless that point stands out by the margin, which takes at least two windows.
+// Of the points from the trigger on that stand out by the margin, finds the furthest from the
+// level, and takes the earliest of a tie. Returns none if none does, as with only one window.
 // The response is over once the mean is back within `recovered_within` of the peak's height.
 pub fn Response.peak(self, margin: Margin, recovered_within: Share = 0.1) -> Peak? {
   // There's a peak just when some point from the trigger on stands out.
@@ -201,23 +201,26 @@ pub fn Response.peak(self, margin: Margin, recovered_within: Share = 0.1) -> Pea
   }
 
   aftermath = @points[@before..]
-  delay = furthest_from_level(aftermath)
+  delay = try furthest_standing_out(aftermath, margin)
   top = aftermath[delay]
-  if not top.stands_out(margin) { return none }
-
   recovery = recovery_time(aftermath[delay..], recovered_within * top.mean.abs(), margin)
   Peak { height: top.mean, standard_error: try top.standard_error, delay, recovery }
 }
 
-fn furthest_from_level(points: [Point]) -> Size {
-  require points.size > 0
+fn furthest_standing_out(points: [Point], margin: Margin) -> Size? {
+  claim (result is not none) == any point in points { is_beyond(point, margin) }
+  claim if result is some(top) { is_peak(points, top, margin) }
 
-  claim result < points.size
-  claim is_first_furthest(points, result)
-
-  var furthest = 0
+  var furthest: Size? = none
   for index, point in points {
-    if point.mean.abs() > points[furthest].mean.abs() { furthest = index }
+    invariant if furthest is some(top) {
+      is_peak(points[..index], top, margin)
+    } else {
+      every earlier in points[..index] { not is_beyond(earlier, margin) }
+    }
+
+    if furthest is some(top) and point.mean.abs() <= points[top].mean.abs() { continue }
+    if point.stands_out(margin) { furthest = index }
   }
 
   furthest
@@ -269,13 +272,6 @@ spec fn is_peak(points: [Point], top: Int, margin: F64) -> Bool {
       or point.mean.abs() < points[top].mean.abs()
       or (point.mean.abs() == points[top].mean.abs() and index >= top)
   }
-}
-
-// No point is further from the level than the one at `top`, and no earlier one is as far.
-spec fn is_first_furthest(points: [Point], top: Int) -> Bool {
-  0 <= top < points.size
-    and every point in points { not (point.mean.abs() > points[top].mean.abs()) }
-    and every point in points[..top] { not (point.mean.abs() >= points[top].mean.abs()) }
 }
 
 // Whether this is the least time at which the response is over, or none if there's no such time.

@@ -58,9 +58,9 @@ test "one window has no peak, and nor has a flat line" {
   expect response_to([[0.0, 0.0], [0.0, 0.0]]).peak(0.0) is none
 }
 
-test "a small steady bump isn't passed off as the peak when a larger one is uncertain" {
+test "a small steady bump is the peak when a larger one is uncertain" {
   response = response_to([[0.0, 1.0, 50.0], [0.0, 1.0, -10.0]])
-  expect response.peak(3.0) is none
+  expect response.peak(3.0)?.height == 1.0 and response.peak(0.5)?.height == 20.0
 }
 
 fn Response.recovery(self, recovered_within: Share = 0.1) -> Size? {

@@ -8,12 +8,15 @@ const one = Span { name: "one", first: 2, last: 2 }
 const with_two_spans = Settings { before: 1, after: 3, spans: [whole, one] }
 const noisy_steps: List<List<F64>> = [[0.0, 1.0, 5.0, 2.0, 4.0], [0.0, 5.0, 1.0, 6.0, 4.0]]
 
-test "a span can stand out where there's no peak" {
-  response = response_to(with_two_spans, noisy_steps)
+test "a span can stand out whether or not there's a peak" {
+  // These have the same sums, but only the first pair agree at an offset, which makes it a peak.
+  unsteady: List<List<F64>> = [[0.0, 1.0, 6.0, 2.0, 3.0], [0.0, 5.0, 0.0, 6.0, 5.0]]
+  (windows, delay): (List<List<F64>>, Size?) = each((noisy_steps, some(3)), (unsteady, none))
+  response = response_to(with_two_spans, windows)
   effect = response.span("whole") else panic("it's in the settings")
   expect is_about(effect.mean, 3.5) and is_about(effect.spread, 0.5.sqrt())
   expect is_about(effect.standard_error, 0.5)
-  expect effect.stands_out(6.0) and response.peak(6.0) is none
+  expect effect.stands_out(6.0) and response.peak(6.0)?.delay == delay
   expect not effect.stands_out(8.0)
 }
 
