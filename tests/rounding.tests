@@ -1,7 +1,7 @@
 // A mean that could be only rounding error never stands out.
 
-import evoked { Averager, Point, Settings }
-import ./recordings { add_window, response_to }
+import evoked { Averager, Point, Settings, Span }
+import ./recordings { add_window, is_about, response_to }
 
 const short = Settings { before: 2, after: 1 }
 
@@ -55,4 +55,26 @@ test "a point that the rule doesn't touch equals one that's built without it" {
   response = response_to(short, List.filled(2, [7.0, 7.0, 9.0, 7.0]))
   expect response.at(0) == Point { offset: 0, mean: 2.0, spread: 0.0, standard_error: 0.0 }
   expect response.at(1) == Point { offset: 1, mean: 0.0, spread: 0.0, standard_error: 0.0 }
+}
+
+test "a window that's stuck at an overload is averaged, but hides no peak or effect" {
+  spans: List<Span> = [Span { name: "now", first: 0, last: 0 }]
+  var windows: List<List<F64>> = List.filled(100, [20.0, 25.0, 20.0])
+  windows[each(0, 99)] = List.filled(3, each(9.9e37, -9999.0))
+  response = response_to(Settings { before: 1, after: 1, max_swing: 50.0, spans }, windows)
+
+  peak = response.peak(4.0)
+  expect is_about(peak?.height, 4.95) and is_about(peak?.standard_error, 0.05)
+  expect peak?.delay == 0 and peak?.recovery == 1
+  expect response.span("now")?.stands_out(4.0) == true
+}
+
+test "a window of large readings only raises the limit if they vary" {
+  narrow = Settings { before: 1, after: 1 }
+  tiny: List<F64> = [0.0, 3e-20, 0.0]
+  peak = response_to(narrow, [tiny, tiny, [1e9, 1e9, 1e9]]).peak(1.5) else panic("it's hidden")
+  expect peak.height.is_near(2e-20, 1e-32) and peak.standard_error.is_near(1e-20, 1e-32)
+  expect peak.delay == 0 and peak.recovery == 1
+
+  expect response_to(narrow, [tiny, tiny, [1e9, 1e9, 1e9 + 1.0]]).peak(1.5) is none
 }
