@@ -290,7 +290,7 @@ pub fn Averager.response(self, label: Str) -> Response? {
     }
   }
 
-  // The rounding limit comes from the largest reading in those same windows.
+  // The rounding limit comes from the largest reading in those of the same windows that vary.
   claim if result is some(found) {
     @averages.get(label) is some(average)
       and rules.is_magnitude(average.magnitude, windows)

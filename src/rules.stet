@@ -178,14 +178,18 @@ pub spec fn time_at(index: Size, before: Length) -> F64 {
   (F64(index) - (F64(before) - 1.0) / 2.0) / F64(before)
 }
 
-// Whether this is the size of the largest reading in any of the windows, or 0 if there are none.
+// Whether this is the size of the largest reading in any window that varies, or 0 if none does.
 pub spec fn is_magnitude(magnitude: F64, windows: [List<F64>]) -> Bool {
   (every window in windows {
-    every reading in window { not (reading.abs() > magnitude) }
+    is_flat(window) or every reading in window { not (reading.abs() > magnitude) }
   })
     and (magnitude == 0.0 or any window in windows {
-      any reading in window { reading.abs() == magnitude }
+      not is_flat(window) and any reading in window { reading.abs() == magnitude }
     })
+}
+
+pub spec fn is_flat(window: [F64]) -> Bool {
+  every reading in window { reading == window[0] }
 }
 
 // The limit that README.md gives, for windows of this width and magnitude.

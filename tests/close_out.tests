@@ -96,7 +96,7 @@ test "a label is matched exactly, and its rejections are handed back once" {
 test "the rounding limit owes nothing to windows that were closed out" {
   var averager = Averager(narrow)
   averager.trigger("door", 1)
-  averager.add_all([1e9, 1e9, 1e9, 0.0])
+  averager.add_all([1e9, 1e9 + 1.0, 1e9, 0.0])
   expect averager.close_out("door").tally.accepted == 1
 
   for position in [4, 7] { averager.trigger("door", position) }

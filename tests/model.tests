@@ -195,10 +195,11 @@ fn expect_same_response(found: Response?, model: Model, label: Str) {
 
   sizes = accepted.flat_map(report => {
     position = report.trigger.position
-    model.readings[position - before..=position + after].map(reading => reading.abs())
+    window = model.readings[position - before..=position + after]
+    if window.min() == window.max() { [] } else { window.map(reading => reading.abs()) }
   })
 
-  limit = 4e-15 * F64(before + 1 + after) * (sizes.max() else panic("a window is never empty"))
+  limit = 4e-15 * F64(before + 1 + after) * max(sizes.max() else 0.0, F64.smallest_normal())
   expect response.rounding_limit.is_near(limit, 1e-25)
 
   for index, point in response.points {

@@ -1,6 +1,7 @@
 // A mean that could be only rounding error never stands out.
 
 import evoked { Averager, Point, Settings, Span }
+import random
 import ./recordings { add_window, is_about, response_to }
 
 const short = Settings { before: 2, after: 1 }
@@ -44,7 +45,7 @@ test "the limit ignores rejected windows, other labels and the readings between 
   var averager = Averager(Settings { ..short, max_swing: 10.0 })
   add_window(edit averager, [0.0, 0.0, 1e-20, 0.0])
   add_window(edit averager, [0.0, 0.0, 1e9, 0.0])
-  add_window(edit averager, [1e9, 1e9, 1e9, 1e9], "valve")
+  add_window(edit averager, [1e9, 1e9, 1e9 + 1.0, 1e9], "valve")
   averager.add(1e9)
   add_window(edit averager, [0.0, 0.0, 1e-20, 0.0])
   averager.finish()
@@ -77,4 +78,29 @@ test "a window of large readings only raises the limit if they vary" {
   expect peak.delay == 0 and peak.recovery == 1
 
   expect response_to(narrow, [tiny, tiny, [1e9, 1e9, 1e9 + 1.0]]).peak(1.5) is none
+}
+
+type Few = Int where 1 <= it <= 5
+type Usable = F64 where -1e290 <= it <= 1e290
+
+test "the value that a window is stuck at changes nothing in the response" (
+  stuck_at: Usable,
+  before: Few,
+  after: Few,
+  subtracts_trend: Bool,
+  seed: Int,
+) {
+  spans: List<Span> = [Span { name: "all", first: 0, last: after }]
+  settings = Settings { before: before + 1, after, subtracts_trend, spans }
+  var rng = random.new(seed)
+  scale = 1.0.ldexp(rng.between(-1000, 900))
+  var windows = List.filled_by(4, _ => List.filled_by(settings.width(), _ => scale * rng.normal()))
+  stuck = rng.below(4)
+
+  windows[stuck] = List.filled(settings.width(), 0.0)
+  expected = response_to(settings, windows)
+  windows[stuck] = List.filled(settings.width(), stuck_at)
+  found = response_to(settings, windows)
+  expect found.rounding_limit == expected.rounding_limit
+  expect found.points == expected.points and found.spans == expected.spans
 }
