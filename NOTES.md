@@ -33,6 +33,7 @@
 13. Closing out one label changes nothing for any other label. So its events, even those that were
     still pending, overlap other windows just as they would have.
 14. No window that was closed out ever shows in a later response.
+15. A window whose readings are all equal has no say in the rounding limit.
 
 ## Other rules that a user would notice
 - Readings after `finish()` are a new recording. Its windows join the same averages and its positions

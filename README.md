@@ -216,12 +216,17 @@ of its own fresh start.
 Rounding errors can be alike in every window, so they have no spread to give them away. So no point
 or span stands out, at any margin, if the size of its mean is at most
 
-    4e-15 × (before + 1 + after) × the size of the largest reading in the label's accepted windows
+    4e-15 × (before + 1 + after) × the size of the largest reading in the label's windows that vary
 
 That's `response.rounding_limit`, and a mean within it, other than 0, is marked `may_be_rounding`. The
 largest reading is taken to be at least 2.2e-308, below which errors stop shrinking. For 71 readings
 near a billion, the limit is 0.0003. To find a smaller effect than that, subtract a constant from your
 readings first.
+
+Only accepted windows count. One whose readings are all equal is averaged like any other, but leaves
+exactly zero, so it has no say in the limit. **A huge reading in a window that varies still raises the
+limit,** and can hide every peak and effect until the label is closed out. So if your instrument sends
+a value such as 9.9e37 for an overload, send it as missing, or set `max_swing` to reject the window.
 
 The means themselves aren't altered, and are compared as they're computed. So of two that are equal
 on paper, either may be the peak.
@@ -274,8 +279,8 @@ Proved, for calls that return:
   the same windows as the points. Its standard error comes from the same count. `span(name)` finds an
   effect just when one has that name.
 - **A point or span stands out** just when its mean is beyond both the margin and the rounding limit.
-  That limit comes from the label's accepted windows alone. It isn't proved to cover every rounding
-  error, and over millions of windows one can exceed it (see REVIEWS.md).
+  That limit comes from the label's accepted windows that vary, and no others. It isn't proved to cover
+  every rounding error, and over millions of windows one can exceed it (see REVIEWS.md).
 - **Bad settings are refused,** and `problem()` objects to no others. The span that it names really has
   that problem.
 - **There's a peak just when some point from the trigger on stands out.** It's the earliest of the

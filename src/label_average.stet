@@ -10,7 +10,7 @@ pub type LabelAverage {
   pub readonly points: Average,
   // The same windows, with a place for each span's mean.
   pub readonly spans: Average,
-  // The size of the largest reading in any of the windows, which rounding errors scale with.
+  // The size of the largest reading in any window that varies, which rounding errors scale with.
   pub readonly magnitude: F64 = 0.0,
   // For proofs only: every window that was added, as it came.
   pub readonly windows: ProofOnly<List<List<F64>>> = proof_only([]),
@@ -34,9 +34,8 @@ pub fn LabelAverage.add(edit self, readings: [F64], settings: Settings) {
   values = window.without_baseline(readings, settings)
   @points.add(values)
   @spans.add(window.span_means(values, settings))
-  for reading in readings {
-    if reading.abs() > @magnitude { @magnitude = reading.abs() }
-  }
+  magnitude = window.magnitude(readings)
+  if magnitude > @magnitude { @magnitude = magnitude }
 }
 
 // What's been averaged is what these settings make of each window.

@@ -36,6 +36,21 @@ fn swing(readings: [F64]) -> F64 {
   highest - lowest
 }
 
+// The size that a window's rounding errors scale with. A flat one leaves exactly zero, so it has no
+// errors, however large its readings are.
+pub fn magnitude(readings: [F64]) -> F64 {
+  claim rules.is_magnitude(result, [readings])
+
+  if readings.all(reading => reading == readings[0]) { return 0.0 }
+
+  var largest = 0.0
+  for reading in readings {
+    if reading.abs() > largest { largest = reading.abs() }
+  }
+
+  largest
+}
+
 // Returns what's left of a window once its level, or its trend, is subtracted.
 pub fn without_baseline(readings: [F64], settings: Settings) -> List<F64> {
   require settings.before <= readings.size
