@@ -104,3 +104,15 @@ test "the value that a window is stuck at changes nothing in the response" (
   expect found.rounding_limit == expected.rounding_limit
   expect found.points == expected.points and found.spans == expected.spans
 }
+
+test "a long span stands out for an effect, and not for the rounding of its sum" {
+  effect = each(0.0, 1.0)
+  spans: List<Span> = [Span { name: "day", first: 0, last: 86_400 }]
+  settings = Settings { before: 2, after: 86_400, subtracts_trend: true, spans }
+  windows = [78.0, 97.0, -175.0].map(tilt => [0.0, tilt] + List.filled(86_401, effect))
+
+  response = response_to(settings, windows)
+  day = response.span("day") else panic("it's in the settings")
+  expect day.stands_out(0.0) == (effect != 0.0)
+  expect day.mean.is_near(effect, response.rounding_limit)
+}
