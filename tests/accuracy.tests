@@ -1,6 +1,7 @@
 // The claims share the code's floating-point formulas, so these are checked against whole numbers.
 
-import evoked { Averager, Settings }
+import evoked { Averager, Settings, Span }
+import math
 import random
 import ./recordings { response_to }
 
@@ -68,4 +69,47 @@ test "what a trend leaves is right to a trillionth of the swing, at any level an
     exact = F64(squares * from_level - before * products * times[index]) / F64(squares * before)
     expect (point.mean / scale - exact).abs() <= 1e-12 * F64(swing)
   }
+}
+
+// The rounding limit allows each value only a few roundings of the largest, so no error may grow
+// with the number of values that are averaged.
+fn expect_mean_of(values: [F64], found: F64?) {
+  largest = values.map(value => value.abs()).max() else panic("there are no values")
+  tolerance = 2.0 * F64.epsilon() * max(largest, F64.smallest_normal())
+  expect found is some(mean) and mean.is_near(math.exact_sum(values) / F64(values.size), tolerance)
+}
+
+// Long runs of values that are alike, whose errors are alike too, and so don't cancel.
+fn random_runs(edit rng: random.Rng, scale: F64) -> List<F64> {
+  var values = List<F64>()
+  for _ in 0..rng.between(1, 4) {
+    (level, noise) = (rng.normal(), if rng.chance(0.5) { 0.0 } else { rng.float() })
+    for _ in 0..rng.between(1, 2000) { values.push(scale * (level + noise * rng.normal())) }
+  }
+
+  values
+}
+
+test "a span's mean is right to a few roundings, however long it is" (
+  exponent: Exponent,
+  seed: Int,
+) {
+  var rng = random.new(seed)
+  values = random_runs(edit rng, 1.0.ldexp(exponent))
+  spans: List<Span> = [Span { name: "all", first: 0, last: values.size - 1 }]
+  response = response_to(Settings { before: 1, after: values.size - 1, spans }, [[0.0] + values])
+  expect_mean_of(values, response.span("all")?.mean)
+}
+
+test "a mean is right to a few roundings, however many windows it has" (
+  exponent: Exponent,
+  is_subnormal: Bool,
+  seed: Int,
+) {
+  var rng = random.new(seed)
+  values = random_runs(edit rng, 1.0.ldexp(if is_subnormal { -1064 } else { exponent }))
+  spans: List<Span> = [Span { name: "now", first: 0, last: 0 }]
+  response = response_to(Settings { before: 1, after: 0, spans }, values.map(it => [0.0, it]))
+  expect_mean_of(values, response.at(0)?.mean)
+  expect_mean_of(values, response.span("now")?.mean)
 }
