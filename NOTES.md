@@ -21,7 +21,8 @@
 5. I'm told of a peak just when some point from the trigger on stands out from its standard error by
    the margin that I chose, and the peak is such a point.
 6. However long I run, only a short history of readings is held.
-7. A mean that's small enough to be only rounding error never stands out, at any margin.
+7. A mean that's small enough to be only rounding error never stands out, at any margin, however
+   long its span is and however many windows it has.
 8. With the trend on, adding a straight line to a window changes nothing that it contributes, beyond
    rounding, if it's still accepted. A straight line alone never stands out.
 9. A span is made of exactly the same windows as its label's points, and its mean is the mean of the

@@ -279,8 +279,8 @@ Proved, for calls that return:
   the same windows as the points. Its standard error comes from the same count. `span(name)` finds an
   effect just when one has that name.
 - **A point or span stands out** just when its mean is beyond both the margin and the rounding limit.
-  That limit comes from the label's accepted windows that vary, and no others. It isn't proved to cover
-  every rounding error, and over millions of windows one can exceed it (see REVIEWS.md).
+  That limit comes from the label's accepted windows that vary, and no others. That it covers every
+  rounding error is only tested.
 - **Bad settings are refused,** and `problem()` objects to no others. The span that it names really has
   that problem.
 - **There's a peak just when some point from the trigger on stands out.** It's the earliest of the
@@ -298,6 +298,7 @@ Only tested:
   that keeps everything, on random streams. That model checks the verdicts, counts, peaks and recovery
   times too, and that a span's mean is the mean of its points. The points are also compared with exact
   arithmetic, at huge and tiny levels and scales.
+- That a mean's rounding error doesn't grow with the number of windows, or the length of a span.
 - That, with the trend on, adding a straight line to a window changes only the rounding, and that a
   line alone never stands out. The line has to be straight to within its own readings' rounding.
 - That the largest readings give finite answers.

@@ -3,14 +3,23 @@
 // Welford's method, which stays accurate when the spread is tiny beside the mean. It keeps the root
 // of the summed squared deviations, as the squares of very large or small readings don't fit an
 // F64.
-type Cell { mean: F64 = 0.0, root_of_squares: F64 = 0.0 }
+type Cell {
+  mean: F64 = 0.0,
+  // The sum of the values, less the count times the mean. It's what rounding has kept out of the
+  // mean, and goes into the next step, so that errors don't pile up however many windows there are.
+  remainder: F64 = 0.0,
+  root_of_squares: F64 = 0.0,
+}
 
 // Returns the cell with one more value in it. The count includes that value.
 fn Cell.including(self, value: F64, count: Size) -> Cell {
   deviation = value - @mean
+  excess = deviation + @remainder
+  mean = @mean + excess / F64(count)
   weight = (F64(count - 1) / F64(count)).sqrt()
   Cell {
-    mean: @mean + deviation / F64(count),
+    mean,
+    remainder: excess - (mean - @mean) * F64(count),
     root_of_squares: @root_of_squares.hypot(deviation * weight),
   }
 }

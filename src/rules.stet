@@ -2,6 +2,7 @@
 // claims use these, so keep them apart from the code that they check.
 
 import ./settings { Length, Settings, Span }
+import ./sum { Sum }
 import ./trigger { Outcome, Trigger, Verdict }
 
 part proofs/rules
@@ -142,7 +143,14 @@ pub spec fn span_means(values: [F64], settings: Settings) -> List<F64> {
 spec fn span_mean(values: [F64], span: Span, before: Length) -> F64 {
   (from, to) = (before + span.first, before + span.last + 1)
   if not (0 <= from < to <= values.size) { return F64.nan() }
-  values[from..to].sum(value => value / F64(to - from))
+  sum_of_shares(values[from..to], F64(to - from)).value()
+}
+
+// The sum of each value over `count`. It uses the code's own addition, whose accuracy is only
+// tested.
+pub spec fn sum_of_shares(values: [F64], count: F64) -> Sum {
+  last = values.last() else return Sum()
+  sum_of_shares(values[..values.size - 1], count).plus(last / count)
 }
 
 // A whole window, less its level or trend. The upper bound only rules out proofs' lists.

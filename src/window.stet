@@ -2,6 +2,7 @@
 
 import ./rules
 import ./settings { Length, Positive, Settings }
+import ./sum { Sum }
 import ./trigger { Reason }
 
 // Up to this size, the sums that an average keeps fit in an F64, however many windows it has. A
@@ -109,10 +110,23 @@ pub fn span_means(values: [F64], settings: Settings) -> List<F64> {
   claim result.size == settings.spans.size
   claim identical(result, rules.span_means(values, settings))
 
-  settings.spans.map(span => {
-    covered = values[settings.before + span.first..=settings.before + span.last]
+  settings.spans.map(
+    span => mean(values[settings.before + span.first..=settings.before + span.last])
+  )
+}
+
+// What a trend leaves can be the window's width times its readings. A plain sum of that could be
+// off by the width squared, which the rounding limit doesn't allow for.
+fn mean(values: [F64]) -> F64 {
+  claim identical(result, rules.sum_of_shares(values, F64(values.size)).value())
+
+  var total = Sum()
+  for index, value in values {
+    invariant identical(total, rules.sum_of_shares(values[..index], F64(values.size)))
 
     // Each value is divided first, since what a steep trend leaves could overflow a long sum.
-    covered.sum(value => value / F64(covered.size))
-  })
+    total = total.plus(value / F64(values.size))
+  }
+
+  total.value()
 }
