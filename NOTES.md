@@ -35,6 +35,7 @@
     still pending, overlap other windows just as they would have.
 14. No window that was closed out ever shows in a later response.
 15. A window whose readings are all equal has no say in the rounding limit.
+16. A burst of rejected triggers isn't much slower because their windows are wide.
 
 ## Other rules that a user would notice
 - Readings after `finish()` are a new recording. Its windows join the same averages and its positions

@@ -232,10 +232,14 @@ The means themselves aren't altered, and are compared as they're computed. So of
 on paper, either may be the peak.
 
 ## Memory and speed
-It holds `before + 1 + 2 * after + grace` readings (`after` fewer if you allow overlap), the pending
-triggers, and one average and tally for each label. An average has a place for each offset and span.
-A billion readings with over a million triggers took 12 seconds, in under 1 MB. Each span adds a pass
-over its offsets for every accepted window.
+It holds `before + 1 + 2 * after + grace` readings (`after` fewer if you allow overlap), two more
+numbers for each reading of one window, the pending triggers, and one average and tally for each
+label. An average has a place for each offset and span. A billion readings with over a million
+triggers took 12 seconds, in under 1 MB.
+
+Each accepted window takes a few passes over its readings, and each span adds one over its offsets.
+Rejected windows share their passes, so a burst of them costs little however wide they are: 600,000
+triggers with 60,000 readings on each side took 0.2 s.
 
 Triggers that a close-out rejects are held as events until `finish()`, or a later close-out once their
 wait would have ended. Thirty million labels, each closed out before the next began, took 20 seconds,

@@ -147,7 +147,7 @@ pub fn Averager.add(edit self, reading: F64) -> ignorable List<Outcome> {
   // This reading ends the wait for one more position.
   last = @last_due() + 1
   @history.add(reading)
-  settle.through(last, edit @ledger, edit @averages, @history, @settings)
+  settle.through(last, edit @ledger, edit @averages, edit @history, @settings)
 }
 
 pub fn Averager.add_all(edit self, readings: [F64]) -> ignorable List<Outcome> {
@@ -208,7 +208,7 @@ pub fn Averager.finish(edit self) -> ignorable List<Outcome> {
   claim identical(@history.all, (old @history).all)
   claim @recording_start == @position() and @ledger.events.size == 0
 
-  outcomes = settle.through(Int.max_value(), edit @ledger, edit @averages, @history, @settings)
+  outcomes = settle.through(Int.max_value(), edit @ledger, edit @averages, edit @history, @settings)
   @recording_start = @history.end
   @ledger.forget_closed()
   outcomes

@@ -17,7 +17,7 @@ pub inline fn through(
   last: Int,
   edit ledger: Ledger,
   edit averages: Map<Text, LabelAverage>,
-  history: History,
+  edit history: History,
   settings: Settings,
 ) -> List<Outcome> {
   proved require holds_windows(history, ledger, settings), fits_windows(averages, settings)
@@ -50,7 +50,7 @@ pub inline fn through(
     invariant (old ledger).waiting() == outcomes.map(outcome => outcome.trigger) + ledger.waiting()
     invariant counts_outcomes(ledger, old ledger, outcomes)
 
-    outcomes.push(settle_first(position, edit ledger, edit averages, history, settings))
+    outcomes.push(settle_first(position, edit ledger, edit averages, edit history, settings))
   }
 
   outcomes
@@ -61,7 +61,7 @@ fn settle_first(
   position: Int,
   edit ledger: Ledger,
   edit averages: Map<Text, LabelAverage>,
-  history: History,
+  edit history: History,
   settings: Settings,
 ) -> Outcome {
   proved require ledger.first_position() == position
@@ -110,8 +110,10 @@ fn settle_first(
 
   if position >= history.end - settings.after { return reject_first(edit ledger, :after_end) }
 
-  readings = history.window(position - settings.before, settings.width())
-  if window.flaw(readings, settings.max_swing) is some(reason) {
+  // Only an accepted window is read whole, so that a burst of triggers is cheap to reject.
+  extremes = history.extremes(position - settings.before, settings.width())
+  proof window.finds_flaws(extremes, history.all[from..to], settings.max_swing)
+  if window.flaw(extremes, settings.max_swing) is some(reason) {
     return reject_first(edit ledger, reason)
   }
 
@@ -119,6 +121,7 @@ fn settle_first(
     return reject_first(edit ledger, :overlapped)
   }
 
+  readings = history.window(position - settings.before, settings.width())
   accepted = ledger.settle_first(:accepted)
   edit average = averages.get_or_insert_by(accepted.label, () => {
     LabelAverage(readings.size, settings.spans.size)

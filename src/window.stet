@@ -1,5 +1,6 @@
 // Decides whether one window's readings are fit to average, and works out what they contribute.
 
+import ./extremes { Extremes }
 import ./rules
 import ./settings { Length, Positive, Settings }
 import ./sum { Sum }
@@ -9,32 +10,33 @@ import ./trigger { Reason }
 // trend can multiply a reading by the window's width, which still leaves room for 1e17 readings.
 pub const largest_reading = 1e290
 
-// Returns what's wrong with a window's readings, if anything. A missing reading is a NaN.
-pub fn flaw(readings: [F64], max_swing: Positive?) -> Reason? {
-  claim if result is none {
+// Returns what's wrong with the readings that have these extremes, if anything.
+pub fn flaw(extremes: Extremes, max_swing: Positive?) -> Reason? {
+  Extremes { lowest, highest } = extremes
+  if highest.is_nan() { return :missing_reading }
+  if lowest < -largest_reading or highest > largest_reading { return :reading_too_large }
+  if max_swing is some(limit) and highest - lowest > limit { return :swing_too_large }
+  none
+}
+
+// A window's extremes show just the flaws that the rules find in its readings.
+pub proof fn finds_flaws(extremes: Extremes, readings: [F64], max_swing: Positive?) {
+  require extremes.are_of(readings, 0, readings.size)
+
+  spec found = flaw(extremes, max_swing)
+  claim if found is none {
     every reading in readings { reading.is_finite() }
   }
 
   claim if rules.has_missing(readings) {
-    result == :missing_reading
+    found == :missing_reading
   } else if rules.has_too_large(readings) {
-    result == :reading_too_large
+    found == :reading_too_large
   } else if max_swing is some(limit) and rules.swings_beyond(readings, limit) {
-    result == :swing_too_large
+    found == :swing_too_large
   } else {
-    result is none
+    found is none
   }
-
-  if readings.any(reading => reading.is_nan()) { return :missing_reading }
-  if readings.any(reading => reading.abs() > largest_reading) { return :reading_too_large }
-  if max_swing is some(limit) and swing(readings) > limit { return :swing_too_large }
-  none
-}
-
-fn swing(readings: [F64]) -> F64 {
-  highest = readings.max() else return 0.0
-  lowest = readings.min() else return 0.0
-  highest - lowest
 }
 
 // The size that a window's rounding errors scale with. A flat one leaves exactly zero, so it has no

@@ -1,3 +1,11 @@
+import ./history { History }
+
+fn flaw_in(readings: [F64], max_swing: Positive?) -> Reason? {
+  var history = History(readings.size)
+  for reading in readings { history.add(reading) }
+  flaw(history.extremes(0, readings.size), max_swing)
+}
+
 test "a missing or unusable reading spoils the window, wherever it is" {
   (bad, reason) = each(
     (F64.nan(), Reason.missing_reading),
@@ -8,14 +16,14 @@ test "a missing or unusable reading spoils the window, wherever it is" {
 
   var readings = [1.0, 2.0, 3.0]
   readings[each(0..3)] = bad
-  expect flaw(readings, none) == reason
-  expect flaw(readings, 5.0) == reason
+  expect flaw_in(readings, none) == reason
+  expect flaw_in(readings, 5.0) == reason
 }
 
 test "a window may swing by the limit, and no more" {
-  expect flaw([1.0, -2.0, 3.0], 5.0) is none
-  expect flaw([1.0, -2.0, 3.5], 5.0) == :swing_too_large
-  expect flaw([-largest_reading, largest_reading], none) is none
+  expect flaw_in([1.0, -2.0, 3.0], 5.0) is none
+  expect flaw_in([1.0, -2.0, 3.5], 5.0) == :swing_too_large
+  expect flaw_in([-largest_reading, largest_reading], none) is none
 }
 
 // The prover can't show that rounding keeps differences of this size in order, so the claim on
@@ -24,10 +32,10 @@ test "a window passes just if no two readings are further apart than the limit" 
   readings = drawn.filter(reading => reading.abs() <= largest_reading)
   widest = readings.flat_map(a => readings.map(b => a - b)).max() else 0.0
   limit = Positive.of(widest) else return
-  expect flaw(readings, limit) is none
+  expect flaw_in(readings, limit) is none
 
   just_under = Positive.of(F64.from_bits(limit.bits() - 1)) else return
-  expect flaw(readings, just_under) == :swing_too_large
+  expect flaw_in(readings, just_under) == :swing_too_large
 }
 
 test "the level is the mean of the readings before the trigger" {
