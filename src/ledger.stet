@@ -1,6 +1,7 @@
 // Keeps the triggers that are waiting for a verdict, and a tally of all the triggers by label.
 
 import sorted { Entry, SortedMap }
+import ./accounts { Accounts }
 import ./tally { Tally }
 import ./trigger { Admission, Outcome, Reason, Trigger, Verdict }
 
@@ -11,7 +12,7 @@ pub type Ledger {
   // Triggers that were pending when their label was closed out. They're still events that overlap
   // others, and may be far ahead, where `latest_closed` can't stand for them.
   withdrawn: SortedMap<Trigger, ()>,
-  tallies: Map<Text, Tally>,
+  accounts: Accounts,
   // The latest position of a trigger that was refused or settled. That's all that needs to be
   // remembered of those to notice an overlap, as `first_has_neighbor` claims.
   pub readonly latest_closed: Int? = none,
@@ -22,7 +23,7 @@ pub type Ledger {
 
   // A label's pending count is the number of its triggers that really are waiting.
   claim every label: Text {
-    (@tallies.get(label)?.pending else 0) == count_for(@queue.entries(), label)
+    @accounts.tally(label).pending == count_for(@queue.entries(), label)
   }
 
   claim every waiting in @waiting() { @events.has(waiting) }
@@ -41,7 +42,7 @@ pub type Ledger {
   }
 
 pub fn Ledger.new() -> Ledger {
-  Ledger { queue: SortedMap.new(), withdrawn: SortedMap.new(), tallies: Map() }
+  Ledger { queue: SortedMap.new(), withdrawn: SortedMap.new(), accounts: Accounts() }
 }
 
 // Counts a new trigger, and queues it unless there's a reason to refuse it.
@@ -83,7 +84,7 @@ pub fn Ledger.admit(edit self, trigger: Trigger, refusal: Reason?) -> Admission 
   // A withdrawn trigger that's reported again is the same event, so it doesn't overlap itself.
   if admission is :pending and not @withdrawn.is_empty() { _ = @withdrawn.remove(trigger) }
 
-  @tallies.get_or_insert(trigger.label, Tally()).admit(admission)
+  @accounts.admit(trigger, admission)
   admission
 }
 
@@ -115,8 +116,7 @@ pub fn Ledger.settle_first(edit self, verdict: Verdict) -> Trigger {
   claim @latest_closed == max(result.position, old @latest_closed else result.position)
 
   entry = @queue.pop_first() else never
-  edit tally = @tallies.get(entry.key.label) else never
-  tally.settle(verdict)
+  @accounts.settle(entry.key, verdict)
   note_closed(edit @latest_closed, entry.key.position)
   entry.key
 }
@@ -152,11 +152,10 @@ pub fn Ledger.withdraw_all(edit self, label: Str) -> List<Outcome> {
     _ = @withdrawn.put(trigger, ())
   }
 
-  edit tally = @tallies.get(label) else never
-  for count in 0..triggers.size {
-    invariant counts_withdrawn(tally, (old self).tally(label), count)
+  for count, trigger in triggers {
+    invariant counts_withdrawn(@accounts.tally(label), (old self).tally(label), count)
 
-    tally.settle(:rejected(:closed_out))
+    @accounts.settle(trigger, :rejected(:closed_out))
   }
 
   triggers.map(trigger => Outcome { trigger, verdict: :rejected(:closed_out) })
@@ -185,9 +184,7 @@ pub fn Ledger.remove_tally(edit self, label: Str) -> Tally {
     other == label or identical(@tally(other), (old self).tally(other))
   }
 
-  tally = @tallies.get(label) else return Tally()
-  @tallies.retain((other, _) => other != label)
-  tally
+  @accounts.remove(label)
 }
 
 // Whether any trigger but the earliest pending one is in low..=high, a range around that one.
@@ -234,8 +231,8 @@ pub fn Ledger.pending(self) -> List<Trigger> {
   @queue.keys()
 }
 
-pub fn Ledger.labels(self) -> List<Text> { @tallies.keys() }
-pub fn Ledger.tally(self, label: Str) -> Tally { @tallies.get(label) else Tally() }
+pub fn Ledger.labels(self) -> List<Text> { @accounts.labels() }
+pub fn Ledger.tally(self, label: Str) -> Tally { @accounts.tally(label) }
 
 // This many of a label's triggers were rejected as closed out, and no other label was touched.
 spec fn withdraws(now: Ledger, was: Ledger, label: Str, count: Int) -> Bool {

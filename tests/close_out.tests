@@ -219,3 +219,30 @@ test "another label gets the same answers at the same times as if nothing had be
 
   expect closing.response("valve")?.points == keeping.response("valve")?.points
 }
+
+type Name = Int where 0 <= it <= 7
+type Call = report(Name, Few) | close_out(Name) | read
+
+test "among many labels, a close-out takes just its own, and the rest keep their order" (
+  calls: List<Call>,
+) {
+  var averager = Averager(narrow), listed = List<Text>()
+  for call in calls + calls.reversed() + calls {
+    match call {
+      :report(name, ahead) => {
+        averager.trigger("{name}", averager.position() + ahead)
+        listed.push_unique("{name}")
+      }
+      :close_out(name) => {
+        (label, pending) = ("{name}", averager.pending())
+        outcomes = averager.close_out(label).outcomes
+        expect outcomes.map(it => it.trigger) == pending.filter(it => it.label == label)
+        expect averager.pending() == pending.filter(it => it.label != label)
+        listed.retain(other => other != label)
+      }
+      :read => averager.add(0.0)
+    }
+
+    expect averager.labels() == listed
+  }
+}
