@@ -307,7 +307,11 @@ pub fn Averager.tally(self, label: Str) -> Tally { @ledger.tally(label) }
 
 // Every label that has had a trigger, in the order in which they were first reported. Triggers from
 // before a label was closed out don't count.
-pub fn Averager.labels(self) -> List<Text> { @ledger.labels() }
+pub fn Averager.labels(self) -> List<Text> {
+  claim result == @ledger.listed()
+
+  @ledger.labels()
+}
 
 // The triggers that have no verdict yet, earliest first.
 pub fn Averager.pending(self) -> List<Trigger> {
@@ -356,7 +360,7 @@ spec fn is_out_of_reach(judged: Trigger, reading_count: Int, settings: Settings)
 // What every call that returns outcomes promises of them.
 spec fn settles(now: Averager, was: Averager, outcomes: [Outcome]) -> Bool {
   identical(now.settings, was.settings)
-    and now.labels() == was.labels()
+    and now.ledger.listed() == was.ledger.listed()
     // They're just the triggers that stopped being pending, each once and in order.
     and was.ledger.waiting() == outcomes.map(outcome => outcome.trigger) + now.ledger.waiting()
     and rules.are_judged(outcomes, now.history.all, was.ledger.events, now.settings)

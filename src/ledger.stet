@@ -27,6 +27,7 @@ pub type Ledger {
   }
 
   claim every waiting in @waiting() { @events.has(waiting) }
+  claim every entry in @queue.entries() { @accounts.holds(entry.key) }
   claim every entry in @withdrawn.entries() {
     @events.has(entry.key) and not @waiting().has(entry.key)
   }
@@ -117,6 +118,11 @@ pub fn Ledger.settle_first(edit self, verdict: Verdict) -> Trigger {
 
   entry = @queue.pop_first() else never
   @accounts.settle(entry.key, verdict)
+  prove @accounts.tally(entry.key.label).pending == count_for(@queue.entries(), entry.key.label)
+  prove every later in @queue.entries() { (old @accounts).holds(later.key) }
+  proof waits_in_order(old self)
+  prove every later in @queue.entries() { entry.key < later.key }
+  proof keeps_positions(old @accounts, @accounts, @queue.entries(), entry.key)
   note_closed(edit @latest_closed, entry.key.position)
   entry.key
 }
@@ -128,37 +134,73 @@ pub fn Ledger.withdraw_all(edit self, label: Str) -> List<Outcome> {
   claim every outcome in result { outcome.verdict == :rejected(:closed_out) }
   claim @tally(label).pending == 0 and withdraws(self, old self, label, result.size)
 
-  // This saves a search of the queue.
-  if @tally(label).pending == 0 { return [] }
+  positions = @accounts.positions(label).sorted()
+  var triggers = List<Trigger>()
+  for index, position in positions {
+    invariant withdraws(self, old self, label, triggers.size)
+    invariant is_in_order(triggers)
 
-  triggers = @pending().filter(trigger => trigger.label == label)
-  spec entries = @queue.entries()
-  @queue.retain((trigger, _) => trigger.label != label)
-  prove identical(@queue.entries(), without_label(entries, label))
-  proof keys_without_label(entries, label)
-  prove triggers.size == count_for(entries, label) by { count_is_size(entries, label) }
-  prove every other: Text {
-    count_for(@queue.entries(), other) == if other == label { 0 } else { count_for(entries, other) }
-  } by {
-    count_without_label(entries, label, other)
-  }
-
-  for index, trigger in triggers {
-    invariant @withdrawn.is_valid()
-    invariant every event: Trigger {
-      @withdrawn.has(event) == ((old @withdrawn).has(event) or triggers[..index].has(event))
+    // Each of the label's triggers has moved to the list, or its position is still to come.
+    invariant every trigger: Trigger {
+      @waiting().has(trigger) == ((old self).waiting().has(trigger) and not triggers.has(trigger))
     }
 
-    _ = @withdrawn.put(trigger, ())
+    invariant every taken in triggers {
+      taken.label == label
+        and (old self).waiting().has(taken)
+        and every later in positions[index..] { taken.position <= later }
+    }
+
+    invariant every waiting in @waiting() {
+      waiting.label != label or positions[index..].has(waiting.position)
+    }
+
+    trigger = Trigger { position, label }
+    if @withdraw(trigger) { triggers.push(trigger) }
   }
 
-  for count, trigger in triggers {
-    invariant counts_withdrawn(@accounts.tally(label), (old self).tally(label), count)
-
-    @accounts.settle(trigger, :rejected(:closed_out))
-  }
-
+  proof waits_in_order(old self)
+  proof waits_in_order(self)
+  proof splits_by_label((old self).waiting(), triggers, @waiting(), label)
   triggers.map(trigger => Outcome { trigger, verdict: :rejected(:closed_out) })
+}
+
+// Rejects a trigger as closed out if it's pending, and returns whether it was.
+fn Ledger.withdraw(edit self, trigger: Trigger) -> Bool {
+  proved require every waiting in @waiting() {
+    waiting.label != trigger.label or waiting.position >= trigger.position
+  }
+
+  claim result == (old self).waiting().has(trigger)
+  claim withdraws(self, old self, trigger.label, if result { 1 } else { 0 })
+  claim every other: Trigger {
+    @waiting().has(other) == ((old self).waiting().has(other) and other != trigger)
+  }
+
+  if @queue.remove(trigger) is none { return false }
+  prove every entry in @queue.entries() {
+    entry.key != trigger and (old @queue).entries().has(entry)
+  }
+
+  prove every entry in (old @queue).entries() {
+    entry.key == trigger or @queue.entries().has(entry)
+  }
+
+  prove every other: Trigger {
+    @queue.entries().map(entry => entry.key).has(other)
+      == ((old self).waiting().has(other) and other != trigger)
+  }
+
+  _ = @withdrawn.put(trigger, ())
+  @accounts.settle(trigger, :rejected(:closed_out))
+  prove @accounts.tally(trigger.label).pending == count_for(@queue.entries(), trigger.label)
+  prove every later in @queue.entries() { (old @accounts).holds(later.key) }
+  prove every later in @queue.entries() {
+    later.key.label != trigger.label or later.key.position > trigger.position
+  }
+
+  proof keeps_positions(old @accounts, @accounts, @queue.entries(), trigger)
+  true
 }
 
 // Lets `latest_closed` stand for the withdrawn triggers up to this position, so they don't pile up.
@@ -231,13 +273,18 @@ pub fn Ledger.pending(self) -> List<Trigger> {
   @queue.keys()
 }
 
-pub fn Ledger.labels(self) -> List<Text> { @accounts.labels() }
+pub fn Ledger.labels(self) -> List<Text> {
+  claim result == @listed()
+
+  @accounts.labels()
+}
+
 pub fn Ledger.tally(self, label: Str) -> Tally { @accounts.tally(label) }
 
 // This many of a label's triggers were rejected as closed out, and no other label was touched.
 spec fn withdraws(now: Ledger, was: Ledger, label: Str, count: Int) -> Bool {
   counts_withdrawn(now.tally(label), was.tally(label), count)
-    and now.labels() == was.labels()
+    and now.listed() == was.listed()
     and every other: Text {
       other == label or identical(now.tally(other), was.tally(other))
     }
@@ -259,3 +306,6 @@ spec fn count_for(entries: [Entry<Trigger, ()>], label: Str) -> Int {
 
 // The pending triggers, earliest first.
 pub spec fn Ledger.waiting(self) -> [Trigger] { @queue.entries().map(entry => entry.key) }
+
+// The labels, in the order of their first reports.
+pub spec fn Ledger.listed(self) -> [Text] { @accounts.order }

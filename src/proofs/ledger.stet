@@ -2,21 +2,41 @@
 
 part of ledger
 
-spec fn without_label(entries: [Entry<Trigger, ()>], label: Str) -> [Entry<Trigger, ()>] {
-  entries.filter(entry => entry.key.label != label)
+spec fn is_in_order(triggers: [Trigger]) -> Bool { triggers.strictly_sorted((a, b) => a < b) }
+
+proof fn waits_in_order(ledger: Ledger) {
+  claim is_in_order(ledger.waiting())
+
+  ledger.queue.is_ascending_when_valid()
 }
 
-proof fn keys_without_label(entries: [Entry<Trigger, ()>], label: Str) {
-  claim without_label(entries, label).map(entry => entry.key)
-    == entries.map(entry => entry.key).filter(it => it.label != label)
+// Lists that are in order are known by their members.
+proof fn splits_by_label(all: [Trigger], taken: [Trigger], left: [Trigger], label: Str) {
+  require is_in_order(all), is_in_order(taken), is_in_order(left)
+  require every trigger in taken { trigger.label == label and all.has(trigger) }
+  require every trigger in left { trigger.label != label and all.has(trigger) }
+  require every trigger in all { taken.has(trigger) or left.has(trigger) }
+
+  claim taken == all.filter(it => it.label == label)
+  claim left == all.filter(it => it.label != label)
+
+  same_members_sorted(taken, all.filter(it => it.label == label), (a, b) => a < b)
+  same_members_sorted(left, all.filter(it => it.label != label), (a, b) => a < b)
 }
 
-proof fn count_is_size(entries: [Entry<Trigger, ()>], label: Str) {
-  claim count_for(entries, label)
-    == entries.map(entry => entry.key).filter(it => it.label == label).size
-}
+// Settling a label's earliest trigger drops the position of none that's still in the queue.
+proof fn keeps_positions(
+  was: Accounts,
+  now: Accounts,
+  queue: [Entry<Trigger, ()>],
+  settled: Trigger,
+) {
+  require now.drops_only_settled(was, settled)
+  require now.tally(settled.label).pending == count_for(queue, settled.label)
+  require every entry in queue {
+    was.holds(entry.key)
+      and (entry.key.label != settled.label or entry.key.position > settled.position)
+  }
 
-proof fn count_without_label(entries: [Entry<Trigger, ()>], label: Str, other: Str) {
-  claim count_for(without_label(entries, label), other)
-    == if other == label { 0 } else { count_for(entries, other) }
+  claim every entry in queue { now.holds(entry.key) }
 }
