@@ -35,28 +35,7 @@ pub fn Accounts.labels(self) -> List<Text> {
   entries.sort_by_int(index => @by_label.value_at(index).rank)
   labels = entries.map(index => copy @by_label.key_at(index))
 
-  prove every index in 0..entries.size { entries.has(index) }
-  prove every j in 0..entries.size {
-    every i in 0..j { entries[i] != entries[j] }
-  }
-
-  prove every j in 0..entries.size {
-    every i in 0..j { labels[i] != labels[j] }
-  }
-
-  prove every i in 0..entries.size {
-    rank_of(@by_label, labels[i]) == @by_label.value_at(entries[i]).rank
-  }
-
-  prove every label in labels { @order.has(label) }
   prove every index in 0..entries.size { labels.has(@by_label.key_at(index)) }
-  prove every label, _ in @by_label { labels.has(label) }
-  prove every label in @order { labels.has(label) }
-  prove every a in @order {
-    every b in @order { a == b or rank_of(@by_label, a) != rank_of(@by_label, b) }
-  }
-
-  prove labels.strictly_sorted((a, b) => rank_of(@by_label, a) < rank_of(@by_label, b))
   proof same_members_sorted(labels, @order, (a, b) => rank_of(@by_label, a) < rank_of(@by_label, b))
   labels
 }

@@ -37,5 +37,4 @@ pub proof fn joins(
   require from <= later_from <= earlier_to <= to
 
   claim earlier.join(later).are_of(readings, from, to)
-  claim later.join(earlier).are_of(readings, from, to)
 }

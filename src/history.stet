@@ -77,10 +77,7 @@ pub fn History.extremes(edit self, from: Size, width: Length) -> Extremes {
       and 0 <= survey.pivot - from < survey.behind.size
       and survey.end <= to {
     for position in survey.end..to {
-      invariant survey.ahead.are_of(@all, survey.pivot, position)
-
       next = Extremes(@readings[position - start])
-      proof joins(survey.ahead, next, @all, survey.pivot, position, position, position + 1)
       survey.ahead = survey.ahead.join(next)
     }
 
@@ -96,10 +93,8 @@ pub fn History.extremes(edit self, from: Size, width: Length) -> Extremes {
   var whole = ahead, behind = List.filled(width, ahead)
   for back in 1..width {
     invariant behind.size == width and whole.are_of(@all, to - back, to)
-    invariant every done in 0..back { behind[done].are_of(@all, pivot - done, to) }
 
     next = Extremes(@readings[pivot - back - start])
-    proof joins(next, whole, @all, pivot - back, to - back, to - back, to)
     whole = whole.join(next)
     behind[back] = whole
   }

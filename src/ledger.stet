@@ -118,8 +118,6 @@ pub fn Ledger.settle_first(edit self, verdict: Verdict) -> Trigger {
 
   entry = @queue.pop_first() else never
   @accounts.settle(entry.key, verdict)
-  prove @accounts.tally(entry.key.label).pending == count_for(@queue.entries(), entry.key.label)
-  prove every later in @queue.entries() { (old @accounts).holds(later.key) }
   proof waits_in_order(old self)
   prove every later in @queue.entries() { entry.key < later.key }
   proof keeps_positions(old @accounts, @accounts, @queue.entries(), entry.key)
@@ -178,27 +176,9 @@ fn Ledger.withdraw(edit self, trigger: Trigger) -> Bool {
   }
 
   if @queue.remove(trigger) is none { return false }
-  prove every entry in @queue.entries() {
-    entry.key != trigger and (old @queue).entries().has(entry)
-  }
-
-  prove every entry in (old @queue).entries() {
-    entry.key == trigger or @queue.entries().has(entry)
-  }
-
-  prove every other: Trigger {
-    @queue.entries().map(entry => entry.key).has(other)
-      == ((old self).waiting().has(other) and other != trigger)
-  }
-
+  proof loses_only((old @queue).entries(), @queue.entries(), trigger)
   _ = @withdrawn.put(trigger, ())
   @accounts.settle(trigger, :rejected(:closed_out))
-  prove @accounts.tally(trigger.label).pending == count_for(@queue.entries(), trigger.label)
-  prove every later in @queue.entries() { (old @accounts).holds(later.key) }
-  prove every later in @queue.entries() {
-    later.key.label != trigger.label or later.key.position > trigger.position
-  }
-
   proof keeps_positions(old @accounts, @accounts, @queue.entries(), trigger)
   true
 }

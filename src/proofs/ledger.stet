@@ -40,3 +40,15 @@ proof fn keeps_positions(
 
   claim every entry in queue { now.holds(entry.key) }
 }
+
+// What a SortedMap says of a removal, in terms of members.
+proof fn loses_only(was: [Entry<Trigger, ()>], now: [Entry<Trigger, ()>], removed: Trigger) {
+  require sorted.is_ascending(was), sorted.is_ascending(now), sorted.lost_only(now, was, removed)
+
+  claim every entry in now { entry.key != removed and was.has(entry) }
+  claim every entry in was { entry.key == removed or now.has(entry) }
+  claim every other: Trigger {
+    now.map(entry => entry.key).has(other)
+      == (was.map(entry => entry.key).has(other) and other != removed)
+  }
+}
