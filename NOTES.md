@@ -1,13 +1,7 @@
 # Notes
 
 ## Open questions about the spec
-- **What becomes of a label's pending triggers when it's closed out?** The ticket doesn't say. Dropping
-  them would break rule 1, and keeping them would leave a tally that isn't all zeros. So they're all
-  rejected, for a new reason, `closed_out`. The tally that's handed back counts them, and their
-  outcomes come with it. That includes triggers that are still to come, and those whose windows are
-  complete but not yet judged, since accepting those early could break rule 3. The cost to old
-  programs is that `Reason.all` has one more at its end, and a `match` that lists every reason needs
-  one more arm.
+None.
 
 ## Rules that must always hold
 1. Each of my triggers is exactly one of accepted, pending, or rejected with a reason. None is lost
@@ -33,9 +27,11 @@
     name are refused at the start. Nothing is clipped or ignored.
 13. Closing out one label changes nothing for any other label. So its events, even those that were
     still pending, overlap other windows just as they would have.
-14. No window that was closed out ever shows in a later response.
+14. No window that was in a closed-out label's report ever shows in a later response. Its pending
+    triggers are rejected as `closed_out`, so their windows were in no report.
 15. A window whose readings are all equal has no say in the rounding limit.
 16. A burst of rejected triggers isn't much slower because their windows are wide.
+17. A close-out isn't much slower because other labels, or their pending triggers, are many.
 
 ## Other rules that a user would notice
 - Readings after `finish()` are a new recording. Its windows join the same averages and its positions

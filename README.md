@@ -235,25 +235,28 @@ on paper, either may be the peak.
 It holds `before + 1 + 2 * after + grace` readings (`after` fewer if you allow overlap), two more
 numbers for each reading of one window, the pending triggers, and one average and tally for each
 label. An average has a place for each offset and span. A billion readings with over a million
-triggers took 12 seconds, in under 1 MB.
+triggers took 10 seconds, in under 1 MB.
 
 Each accepted window takes a few passes over its readings, and each span adds one over its offsets.
 Rejected windows share their passes, so a burst of them costs little however wide they are: 600,000
 triggers with 60,000 readings on each side took 0.2 s.
 
 Triggers that a close-out rejects are held as events until `finish()`, or a later close-out once their
-wait would have ended. Thirty million labels, each closed out before the next began, took 20 seconds,
-in under 1 MB. A close-out makes a pass over the labels, and over the pending triggers if the label has
-any. That took 0.02 s with a million labels, and 1 s with ten million pending. So close labels out as
-you go: clearing a backlog of 10,000 took 0.3 s, but one of 100,000 took 38 s. The tables keep their
-empty places for later labels.
+wait would have ended. Thirty million labels, each closed out before the next began, took 21 seconds,
+in under 1 MB. The tables keep their empty places for later labels.
+
+A close-out makes no pass over the other labels or their pending triggers, so you can close labels out
+at any time and in any order. A backlog of a million took 0.5 s. Each of the label's own pending
+triggers adds from 0.2 to 4 microseconds, the most when they're scattered among ten million others and
+labels are closed in a random order. `labels()` sorts the labels that are left, so call it once for a
+backlog, and not before each close-out.
 
 ## What's proved, and what's tested
 The proofs say which readings go into each level, trend, mean and spread. **That the formulas make the
 right numbers of them is only tested.** So the rules on peaks and standing out are about the means as
 they're computed, and not their exact values.
 
-Proved, for calls that return:
+Proved, for calls that return, and given what Stet's own libraries claim:
 - **Every trigger is accounted for.** Each is counted once under its label, and a label's accepted,
   pending and rejected counts add up to its triggers. The pending count is the number that really
   are waiting, which is 0 after `finish()`. The other counts, including those by reason, follow the
@@ -309,6 +312,8 @@ Only tested:
 - That a live stream whose triggers are late, but in time, gives the same answers as a recording of it.
 - That a whole run with close-outs gives another label the same answers, at the same times, as one
   without them, and that an accepted trigger is refused if it's reported again after a close-out.
+- That a burst of rejections isn't much slower in wide windows, nor a close-out among many other
+  labels and triggers. Scripts in test/ time both.
 - That, after rounding, no two readings of a window differ by more than its highest and lowest do.
 
 Checked at run time, where a failure would be a panic: that the settings, margins and shares that you
