@@ -1,7 +1,8 @@
 import sim
 import tasks
+import ./tests/helpers { known_response, verdicts }
 
-const short = Settings { before: 2, after: 2 }
+const two_each_side = Settings { before: 2, after: 2 }
 
 fn Averager.means(self, label: Str) -> List<F64>? {
   (try @response(label)).points.map(point => point.mean)
@@ -11,10 +12,8 @@ fn Averager.add_zeros(edit self, count: Size) -> ignorable List<Outcome> {
   @add_all(List.filled(count, 0.0))
 }
 
-fn verdicts(outcomes: [Outcome]) -> List<Verdict> { outcomes.map(outcome => outcome.verdict) }
-
 test "windows at different levels are lined up and averaged, by label" {
-  var averager = Averager(short)
+  var averager = Averager(two_each_side)
   averager.trigger("door", 2)
   averager.trigger("valve", 7)
   averager.trigger("door", 12)
@@ -31,7 +30,7 @@ test "windows at different levels are lined up and averaged, by label" {
 
 test "a trigger is pending, and adds nothing, until no reading or event can spoil its window" {
   (allows_overlap, due_at) = each((true, 4), (false, 6))
-  var averager = Averager(Settings { ..short, allows_overlap })
+  var averager = Averager(Settings { ..two_each_side, allows_overlap })
   trigger = Trigger { position: 2, label: "door" }
   expect averager.trigger("door", 2) == :pending
   expect averager.add_zeros(due_at).is_empty()
@@ -42,12 +41,12 @@ test "a trigger is pending, and adds nothing, until no reading or event can spoi
 }
 
 test "a trigger needs a full set of readings before it" {
-  var averager = Averager(short)
+  var averager = Averager(two_each_side)
   expect averager.trigger("door", each(1, 0, -1, Int.min_value())) == :rejected(:before_start)
 }
 
 test "a trigger can be reported until its window's last reading is added" {
-  var averager = Averager(short)
+  var averager = Averager(two_each_side)
   averager.add_all([1.0, 1.0, 1.0, 2.0, 3.0])
   expect averager.trigger("door", 3) == :pending
   averager.add(4.0)
@@ -60,7 +59,7 @@ test "a trigger can be reported until its window's last reading is added" {
 }
 
 test "a trigger far in the future waits, and holds up no other" {
-  var averager = Averager(short)
+  var averager = Averager(two_each_side)
   averager.trigger("door", Int.max_value())
   averager.trigger("door", 2)
   expect verdicts(averager.add_zeros(20)) == [:accepted]
@@ -69,7 +68,7 @@ test "a trigger far in the future waits, and holds up no other" {
 
 test "a rejected window leaves the response as it was" {
   (bad, reason) = each((F64.nan(), Reason.missing_reading), (99.0, Reason.swing_too_large))
-  var averager = Averager(Settings { ..short, max_swing: 10.0 })
+  var averager = Averager(Settings { ..two_each_side, max_swing: 10.0 })
   averager.trigger("door", 2)
   averager.trigger("door", 7)
   averager.add_all([0.0, 0.0, 1.0, 2.0, 3.0])
@@ -83,7 +82,7 @@ test "a rejected window leaves the response as it was" {
 }
 
 test "a missing reading just outside a window doesn't spoil it" {
-  var averager = Averager(short)
+  var averager = Averager(two_each_side)
   averager.trigger("door", 3)
   averager.add_missing()
   averager.add_zeros(5)
@@ -93,7 +92,7 @@ test "a missing reading just outside a window doesn't spoil it" {
 }
 
 test "grace lets a trigger be reported after its window has ended" {
-  var averager = Averager(Settings { ..short, grace: 3 })
+  var averager = Averager(Settings { ..two_each_side, grace: 3 })
   averager.add_all([7.0, 1.0, 1.0, 2.0, 3.0, 4.0, 7.0, 7.0])
   expect averager.trigger("valve", 3) == :pending
   expect verdicts(averager.add_all([7.0, 7.0, 7.0])) == [:accepted]
@@ -102,7 +101,7 @@ test "grace lets a trigger be reported after its window has ended" {
 }
 
 test "finishing accepts a window that's complete, and rejects those that aren't" {
-  var averager = Averager(Settings { ..short, grace: 100 })
+  var averager = Averager(Settings { ..two_each_side, grace: 100 })
   for position in [2, 7, Int.max_value()] { averager.trigger("door", position) }
   expect averager.add_zeros(9).is_empty()
   expect verdicts(averager.finish()) == [:accepted, :rejected(:after_end), :rejected(:after_end)]
@@ -110,7 +109,7 @@ test "finishing accepts a window that's complete, and rejects those that aren't"
 }
 
 test "a second recording joins the average, but no window spans the two" {
-  var averager = Averager(Settings { ..short, grace: 100 })
+  var averager = Averager(Settings { ..two_each_side, grace: 100 })
   averager.trigger("door", 2)
   averager.add_all([0.0, 0.0, 1.0, 1.0, 1.0])
   averager.finish()
@@ -125,7 +124,7 @@ test "a second recording joins the average, but no window spans the two" {
 
 test "an event counts in the recording that it's reported in, even if it came just before it" {
   is_reported_late = each(false, true)
-  var averager = Averager(short)
+  var averager = Averager(two_each_side)
   averager.add_zeros(5)
   if not is_reported_late { averager.trigger("valve", 4) }
   averager.finish()
@@ -149,14 +148,14 @@ test "a window is rejected if another event's response reaches into it" {
     (5, Verdict.accepted, Verdict.accepted),
   )
 
-  var averager = Averager(short)
+  var averager = Averager(two_each_side)
   averager.trigger("valve", 2 + gap)
   averager.trigger("door", 2)
   expect verdicts(averager.add_zeros(12)) == [first, second]
 }
 
 test "overlapping windows are each averaged whole, if that's allowed" {
-  var averager = Averager(Settings { ..short, allows_overlap: true })
+  var averager = Averager(Settings { ..two_each_side, allows_overlap: true })
   averager.trigger("door", 2)
   averager.trigger("door", 3)
   averager.add_all([0.0, 0.0, 4.0, 8.0, 4.0, 0.0])
@@ -164,14 +163,14 @@ test "overlapping windows are each averaged whole, if that's allowed" {
 }
 
 test "an event whose own window was refused still disturbs the next" {
-  var averager = Averager(short)
+  var averager = Averager(two_each_side)
   expect averager.trigger("valve", 1) == :rejected(:before_start)
   averager.trigger("door", 5)
   expect verdicts(averager.add_zeros(10)) == [:rejected(:overlapped)]
 }
 
 test "an event that's reported within the grace period still disturbs an earlier window" {
-  var averager = Averager(Settings { ..short, grace: 3 })
+  var averager = Averager(Settings { ..two_each_side, grace: 3 })
   averager.trigger("door", 2)
   averager.add_zeros(7)
   averager.trigger("valve", 4)
@@ -180,7 +179,7 @@ test "an event that's reported within the grace period still disturbs an earlier
 
 test "an event that's reported too late disturbs a pending window, but undoes no verdict" {
   (reading_count, accepted) = each((6, 0), (7, 1))
-  var averager = Averager(short)
+  var averager = Averager(two_each_side)
   averager.trigger("door", 2)
   averager.add_zeros(reading_count)
   expect averager.trigger("valve", 3) == :rejected(:too_late)
@@ -191,7 +190,7 @@ test "an event that's reported too late disturbs a pending window, but undoes no
 
 test "triggers that are late, but in time, don't pass one event's response off as another's" {
   // The door does nothing, and the valve that follows it makes a spike.
-  var averager = Averager(short)
+  var averager = Averager(two_each_side)
   for _ in 0..3 {
     door = averager.position() + 2
     averager.add_zeros(3)
@@ -206,7 +205,7 @@ test "triggers that are late, but in time, don't pass one event's response off a
 }
 
 test "a trigger that's reported twice is averaged once, and doesn't disturb itself" {
-  var averager = Averager(short)
+  var averager = Averager(two_each_side)
   averager.trigger("door", 2)
   expect averager.trigger("door", 2) == :rejected(:duplicate)
   expect verdicts(averager.add_zeros(7)) == [:accepted]
@@ -214,7 +213,7 @@ test "a trigger that's reported twice is averaged once, and doesn't disturb itse
 
 test "the largest usable readings give a finite response" {
   top = window.largest_reading
-  var averager = Averager(short)
+  var averager = Averager(two_each_side)
   for round in 0..50 {
     sign = if round % 2 == 0 { 1.0 } else { -1.0 }
     averager.trigger("door", averager.position() + 2)
@@ -222,8 +221,7 @@ test "the largest usable readings give a finite response" {
     expect verdicts(averager.add_zeros(2)) == [:accepted]
   }
 
-  response = averager.response("door") else panic("no window was accepted")
-  for point in response.points {
+  for point in known_response(averager).points {
     expect point.mean.is_finite() and point.spread is some(spread) and spread.is_finite()
   }
 }
@@ -240,7 +238,7 @@ test "an Averager can't be made with settings that have a problem" {
   sim.allow_panics(1)
   settings = each(
     Settings { before: 1, after: 2, subtracts_trend: true },
-    Settings { ..short, spans: [Span { name: "late", first: 0, last: 3 }] },
+    Settings { ..two_each_side, spans: [Span { name: "late", first: 0, last: 3 }] },
   )
 
   expect tasks.isolated(() => Averager(settings).position()) fails tasks.StopReport {

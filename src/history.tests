@@ -1,4 +1,5 @@
 import random
+import ../tests/helpers { Many }
 
 test "old readings are let go, and the rest keep their positions" {
   var history = History(3)
@@ -8,22 +9,21 @@ test "old readings are let go, and the rest keep their positions" {
   expect history.window(8, 1) == [8.0]
 }
 
-type Few = Int where 1 <= it <= 12
-
 test "a window's extremes are right, whichever windows were asked about before it" (
-  usual_width: Few,
+  further_width: Many,
   seed: Int,
 ) {
-  var history = History(16), all = List<F64>(), rng = random.new(seed)
+  (widest, most_back) = (21, 4)
+  var history = History(widest + most_back), all = List<F64>(), rng = random.new(seed)
   for _ in 0..200 {
     all.push(if rng.chance(0.03) { F64.nan() } else { rng.normal() })
     history.add(all[all.size - 1])
 
     // Most are the latest window, as they are for an Averager.
     (width, back) = if rng.chance(0.9) {
-      (usual_width, 0)
+      (1 + further_width, 0)
     } else {
-      (rng.between(1, 12), rng.below(5))
+      (rng.between(1, widest), rng.between(0, most_back))
     }
 
     from = history.end - back - width

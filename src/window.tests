@@ -27,7 +27,7 @@ test "a window may swing by the limit, and no more" {
 }
 
 // The prover can't show that rounding keeps differences of this size in order, so the claim on
-// `flaw` is only about the highest reading and the lowest.
+// `finds_flaws` is only about the highest reading and the lowest.
 test "a window passes just if no two readings are further apart than the limit" (drawn: List<F64>) {
   readings = drawn.filter(reading => reading.abs() <= largest_reading)
   widest = readings.flat_map(a => readings.map(b => a - b)).max() else 0.0

@@ -1,38 +1,31 @@
 // The claims share the code's floating-point formulas, so these are checked against whole numbers.
 
-import evoked { Averager, Settings, Span }
+import evoked { Settings, Span }
 import math
 import random
-import ./recordings { response_to }
+import ./helpers { Many, response_to }
 
-type Few = Int where 1 <= it <= 20
 type Exponent = Int where -900 <= it <= 900
 
 const swing = 1_000_000
 
 test "means and spreads are right to a trillionth of the swing, at any level and scale" (
-  before: Few,
-  further_windows: Few,
+  further_before: Many,
+  further_windows: Many,
   exponent: Exponent,
   seed: Int,
 ) {
   // Every reading is exact as an F64, since it's a whole number below 2^53 times a power of two.
   scale = F64(2).powi(exponent)
-  count = 1 + further_windows
-  var rng = random.new(seed), averager = Averager(Settings { before, after: 2 })
+  (before, count) = (1 + further_before, 2 + further_windows)
+  var rng = random.new(seed)
   windows = List.filled_by(count, _ => {
     level = rng.between(-(1 << 52), 1 << 52)
     List.filled_by(before + 3, _ => level + rng.below(swing))
   })
 
-  for window in windows {
-    averager.trigger("door", averager.position() + before)
-    averager.add_all(window.map(reading => F64(reading) * scale))
-  }
-
-  averager.finish()
-  response = averager.response("door") else panic("no window was accepted")
-  expect response.count == count
+  scaled = windows.map(window => window.map(reading => F64(reading) * scale))
+  response = response_to(Settings { before, after: 2 }, scaled)
 
   tolerance = 1e-12 * F64(swing)
   for index, point in response.points {
@@ -48,12 +41,12 @@ test "means and spreads are right to a trillionth of the swing, at any level and
 }
 
 test "what a trend leaves is right to a trillionth of the swing, at any level and scale" (
-  further_before: Few,
+  further_before: Many,
   exponent: Exponent,
   seed: Int,
 ) {
   scale = F64(2).powi(exponent)
-  before = 1 + further_before
+  before = 2 + further_before
   var rng = random.new(seed)
   level = rng.between(-(1 << 52), 1 << 52)
   window = List.filled_by(before + 20, _ => rng.below(swing))

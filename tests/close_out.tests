@@ -1,13 +1,10 @@
 // Closing out a label hands back its last report, and starts it afresh.
 
-import evoked { Averager, Outcome, Reason, Response, Settings, Span, Tally, Trigger, Verdict }
+import evoked { Averager, Outcome, Reason, Settings, Span, Tally, Trigger, Verdict }
 import random
-import ./recordings { expect_means, is_about }
+import ./helpers { Few, expect_means, is_about, known_response, one_each_side, verdicts }
 
-const narrow = Settings { before: 1, after: 1 }
 const two_bumps = [10.0, 14.0, 10.0, 20.0, 26.0, 20.0, 20.0]
-
-fn present(response: Response?) -> Response { response else panic("no window was accepted") }
 
 fn expect_zeros(tally: Tally) {
   expect (tally.triggers, tally.accepted, tally.pending, tally.rejected) == (0, 0, 0, 0)
@@ -15,7 +12,7 @@ fn expect_zeros(tally: Tally) {
 }
 
 fn with_two_doors() -> Averager {
-  var averager = Averager(narrow)
+  var averager = Averager(one_each_side)
   for position in [1, 4] { averager.trigger("door", position) }
   averager.add_all(two_bumps)
   averager
@@ -26,7 +23,7 @@ test "closing out a label hands back its tally and response, and forgets it" {
   last = averager.close_out("door")
   expect (last.tally.triggers, last.tally.accepted) == (2, 2) and last.outcomes.is_empty()
   expect last.response?.count == 2
-  expect_means(present(last.response), [0.0, 5.0, 0.0])
+  expect_means(last.response, [0.0, 5.0, 0.0])
 
   peak = last.response?.peak(3.0)
   expect is_about(peak?.height, 5.0) and is_about(peak?.standard_error, 1.0)
@@ -43,30 +40,30 @@ test "a later trigger starts the label afresh, and can use readings from before 
   averager.trigger("door", 7)
   averager.add_all([21.0, 20.0, 20.0])
 
-  fresh = present(averager.response("door"))
+  fresh = known_response(averager)
   expect averager.tally("door").triggers == 1 and fresh.count == 1
   expect_means(fresh, [0.0, 1.0, 0.0])
   expect fresh.points.all(point => point.spread is none)
 
   expect last.tally.triggers == 2 and last.response?.count == 2
-  expect_means(present(last.response), [0.0, 5.0, 0.0])
+  expect_means(last.response, [0.0, 5.0, 0.0])
 }
 
 test "another label is kept, and a fresh start goes after it in the list" {
-  var averager = Averager(narrow)
+  var averager = Averager(one_each_side)
   averager.trigger("door", 1)
   averager.trigger("valve", 4)
   averager.add_all(two_bumps)
   expect averager.close_out("door").tally.accepted == 1
   expect averager.labels() == ["valve"] and averager.tally("valve").accepted == 1
-  expect_means(present(averager.response("valve")), [0.0, 6.0, 0.0])
+  expect_means(averager.response("valve"), [0.0, 6.0, 0.0])
 
   averager.trigger("door", 20)
   expect averager.labels() == ["valve", "door"]
 }
 
 test "the labels that are left keep their order" {
-  var averager = Averager(narrow)
+  var averager = Averager(one_each_side)
   for label in ["valve", "", "pump", "door"] { averager.trigger(label, 0) }
   averager.close_out("valve")
   expect averager.labels() == ["", "pump", "door"]
@@ -75,7 +72,7 @@ test "the labels that are left keep their order" {
 }
 
 test "a label is matched exactly, and its rejections are handed back once" {
-  var averager = Averager(narrow)
+  var averager = Averager(one_each_side)
   for position in [0, 4] { averager.trigger("door", position) }
   averager.add_all([5.0, 5.0, 5.0, 5.0, F64.nan(), 5.0, 5.0])
 
@@ -94,7 +91,7 @@ test "a label is matched exactly, and its rejections are handed back once" {
 }
 
 test "the rounding limit owes nothing to windows that were closed out" {
-  var averager = Averager(narrow)
+  var averager = Averager(one_each_side)
   averager.trigger("door", 1)
   averager.add_all([1e9, 1e9 + 1.0, 1e9, 0.0])
   expect averager.close_out("door").tally.accepted == 1
@@ -121,7 +118,7 @@ test "a label can be closed out after the recording ends, and its spans start af
   averager.add_all([10.0, 12.0, 14.0, 16.0, 23.0, 20.0])
   averager.finish()
 
-  fresh = present(averager.response("deploy"))
+  fresh = known_response(averager, "deploy")
   expect fresh.count == 1 and is_about(fresh.span("next")?.mean, 5.0 / 3.0)
   expect fresh.span("next")?.standard_error is none
 }
@@ -131,7 +128,7 @@ fn closed_out(position: Int) -> Outcome {
 }
 
 test "pending triggers are rejected, whether their windows are complete, begun or still to come" {
-  var averager = Averager(Settings { ..narrow, grace: 2 })
+  var averager = Averager(Settings { ..one_each_side, grace: 2 })
   for position in [Int.max_value(), 7, 4, 1] { averager.trigger("door", position) }
   averager.add_all(two_bumps)
 
@@ -139,7 +136,7 @@ test "pending triggers are rejected, whether their windows are complete, begun o
   expect last.outcomes == [closed_out(4), closed_out(7), closed_out(Int.max_value())]
   expect (last.tally.triggers, last.tally.accepted, last.tally.pending) == (4, 1, 0)
   expect last.tally.rejected_for(:closed_out) == 3
-  expect_means(present(last.response), [0.0, 4.0, 0.0])
+  expect_means(last.response, [0.0, 4.0, 0.0])
 
   // None of them comes back.
   expect averager.pending().is_empty() and averager.close_out("door").outcomes.is_empty()
@@ -150,17 +147,17 @@ test "pending triggers are rejected, whether their windows are complete, begun o
 test "an event that was pending when it was closed out still overlaps just the windows near it" {
   (position, is_overlapped) = each((3, false), (4, true), (6, true), (7, true), (8, false))
   label = each("valve", "door")
-  var averager = Averager(narrow)
+  var averager = Averager(one_each_side)
   for door in [5, 1000] { averager.trigger("door", door) }
   averager.close_out("door")
   averager.trigger(label, position)
 
   verdict: Verdict = if is_overlapped { :rejected(:overlapped) } else { :accepted }
-  expect averager.add_all(List.filled(12, 0.0)).map(outcome => outcome.verdict) == [verdict]
+  expect verdicts(averager.add_all(List.filled(12, 0.0))) == [verdict]
 }
 
 test "a closed-out event overlaps nothing in the next recording" {
-  var averager = Averager(narrow)
+  var averager = Averager(one_each_side)
   averager.trigger("door", 2)
   averager.close_out("door")
   averager.finish()
@@ -170,7 +167,7 @@ test "a closed-out event overlaps nothing in the next recording" {
 }
 
 test "a trigger that was pending can be reported again, but one that was accepted can't" {
-  var averager = Averager(Settings { ..narrow, allows_overlap: each(false, true) })
+  var averager = Averager(Settings { ..one_each_side, allows_overlap: each(false, true) })
   for position in [1, 4] { averager.trigger("door", position) }
   averager.add_all(two_bumps[..4])
   expect averager.close_out("door").outcomes == [closed_out(4)]
@@ -180,10 +177,8 @@ test "a trigger that was pending can be reported again, but one that was accepte
   expect averager.trigger("door", 4) == :rejected(:duplicate)
   averager.add_all(two_bumps[4..])
   expect averager.response("door")?.count == 1
-  expect_means(present(averager.response("door")), [0.0, 6.0, 0.0])
+  expect_means(averager.response("door"), [0.0, 6.0, 0.0])
 }
-
-type Few = Int where 0 <= it <= 3
 
 fn for_valve(outcomes: [Outcome]) -> List<Outcome> {
   outcomes.filter(outcome => outcome.trigger.label == "valve")
@@ -226,7 +221,7 @@ type Call = report(Name, Few) | close_out(Name) | read
 test "among many labels, a close-out takes just its own, and the rest keep their order" (
   calls: List<Call>,
 ) {
-  var averager = Averager(narrow), listed = List<Text>()
+  var averager = Averager(one_each_side), listed = List<Text>()
   for call in calls + calls.reversed() + calls {
     match call {
       :report(name, ahead) => {

@@ -2,8 +2,7 @@
 
 import evoked { Averager, Outcome, Settings }
 import random
-
-type Few = Int where 0 <= it <= 4
+import ./helpers { Few }
 
 data Event { label: Text, position: Int, lag: Int }
 

@@ -6,6 +6,7 @@ import evoked {
   Trigger, Verdict,
 }
 import random
+import ./helpers { Few }
 
 type Step = read(F64) | read_all(List<F64>) | miss | report(Trigger) | finish | close_out(Text)
 
@@ -299,8 +300,6 @@ fn random_spans(before: Int, after: Int, count: Size, seed: Int) -> List<Span> {
     Span { name: "span {count - index}", first: min(a, b), last: max(a, b) }
   })
 }
-
-type Few = Int where 0 <= it <= 4
 
 // The model's verdicts ignore the trend and the spans, so this also shows that those change none.
 test "every verdict, count and response agrees with the model" (

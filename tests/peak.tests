@@ -1,7 +1,7 @@
 // The peak is the furthest of the points that stand out.
 
 import evoked { Settings }
-import ./recordings { is_about, response_to }
+import ./helpers { is_about, response_to }
 
 test "one glitch doesn't hide a clear peak" {
   var windows: List<List<F64>> =

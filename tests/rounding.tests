@@ -2,12 +2,12 @@
 
 import evoked { Averager, Point, Settings, Span }
 import random
-import ./recordings { add_window, is_about, response_to }
+import ./helpers { Few, add_window, is_about, one_each_side, response_to }
 
-const short = Settings { before: 2, after: 1 }
+const four_wide = Settings { before: 2, after: 1 }
 
 test "a rounding error that's alike in every window isn't a peak, but is still the mean" {
-  response = response_to(short, List.filled(2, [20.1, 20.3, 20.2, 20.2]))
+  response = response_to(four_wide, List.filled(2, [20.1, 20.3, 20.2, 20.2]))
   expect response.peak(each(0.0, 5.0)) is none
 
   point = response.at(0) else panic("every window has offset 0")
@@ -16,7 +16,7 @@ test "a rounding error that's alike in every window isn't a peak, but is still t
 }
 
 test "a tiny effect among tiny readings is still a peak" {
-  peak = response_to(short, List.filled(2, [0.0, 0.0, 1e-20, 0.0])).peak(5.0)
+  peak = response_to(four_wide, List.filled(2, [0.0, 0.0, 1e-20, 0.0])).peak(5.0)
   expect peak?.height == 1e-20 and peak?.delay == 0 and peak?.recovery == 1
 }
 
@@ -24,14 +24,14 @@ test "a mean has to be beyond the limit, and not just on it" {
   sign = each(1.0, -1.0)
   limit = 4e-15 * 4.0
   (mean, stands_out) = each((limit, false), (limit.nextafter(1.0), true))
-  response = response_to(short, List.filled(2, [0.0, 0.0, sign * mean, sign]))
+  response = response_to(four_wide, List.filled(2, [0.0, 0.0, sign * mean, sign]))
   expect response.rounding_limit == limit
   expect response.at(0)?.mean == sign * mean and response.at(0)?.stands_out(0.0) == stands_out
 }
 
 test "a rounding error doesn't prolong a response" {
   response =
-    response_to(Settings { ..short, after: 2 }, List.filled(2, [0.0, 0.0, 1.0, 0.0, 1e-16]))
+    response_to(Settings { before: 2, after: 2 }, List.filled(2, [0.0, 0.0, 1.0, 0.0, 1e-16]))
   expect response.peak(0.0, recovered_within: 0.0)?.recovery == 1
 }
 
@@ -42,7 +42,7 @@ test "the rounding of a long level doesn't stand out" {
 }
 
 test "the limit ignores rejected windows, other labels and the readings between windows" {
-  var averager = Averager(Settings { ..short, max_swing: 10.0 })
+  var averager = Averager(Settings { ..four_wide, max_swing: 10.0 })
   add_window(edit averager, [0.0, 0.0, 1e-20, 0.0])
   add_window(edit averager, [0.0, 0.0, 1e9, 0.0])
   add_window(edit averager, [1e9, 1e9, 1e9 + 1.0, 1e9], "valve")
@@ -53,7 +53,7 @@ test "the limit ignores rejected windows, other labels and the readings between 
 }
 
 test "a point that the rule doesn't touch equals one that's built without it" {
-  response = response_to(short, List.filled(2, [7.0, 7.0, 9.0, 7.0]))
+  response = response_to(four_wide, List.filled(2, [7.0, 7.0, 9.0, 7.0]))
   expect response.at(0) == Point { offset: 0, mean: 2.0, spread: 0.0, standard_error: 0.0 }
   expect response.at(1) == Point { offset: 1, mean: 0.0, spread: 0.0, standard_error: 0.0 }
 }
@@ -71,16 +71,15 @@ test "a window that's stuck at an overload is averaged, but hides no peak or eff
 }
 
 test "a window of large readings only raises the limit if they vary" {
-  narrow = Settings { before: 1, after: 1 }
   tiny: List<F64> = [0.0, 3e-20, 0.0]
-  peak = response_to(narrow, [tiny, tiny, [1e9, 1e9, 1e9]]).peak(1.5) else panic("it's hidden")
+  peak =
+    response_to(one_each_side, [tiny, tiny, [1e9, 1e9, 1e9]]).peak(1.5) else panic("it's hidden")
   expect peak.height.is_near(2e-20, 1e-32) and peak.standard_error.is_near(1e-20, 1e-32)
   expect peak.delay == 0 and peak.recovery == 1
 
-  expect response_to(narrow, [tiny, tiny, [1e9, 1e9, 1e9 + 1.0]]).peak(1.5) is none
+  expect response_to(one_each_side, [tiny, tiny, [1e9, 1e9, 1e9 + 1.0]]).peak(1.5) is none
 }
 
-type Few = Int where 1 <= it <= 5
 type Usable = F64 where -1e290 <= it <= 1e290
 
 test "the value that a window is stuck at changes nothing in the response" (
@@ -90,8 +89,8 @@ test "the value that a window is stuck at changes nothing in the response" (
   subtracts_trend: Bool,
   seed: Int,
 ) {
-  spans: List<Span> = [Span { name: "all", first: 0, last: after }]
-  settings = Settings { before: before + 1, after, subtracts_trend, spans }
+  spans: List<Span> = [Span { name: "all", first: 0, last: after + 1 }]
+  settings = Settings { before: before + 2, after: after + 1, subtracts_trend, spans }
   var rng = random.new(seed)
   scale = 1.0.ldexp(rng.between(-1000, 900))
   var windows = List.filled_by(4, _ => List.filled_by(settings.width(), _ => scale * rng.normal()))

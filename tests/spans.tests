@@ -1,7 +1,7 @@
 // A span measures the response over a range of offsets.
 
 import evoked { Averager, Settings, Span }
-import ./recordings { add_window, is_about, response_to }
+import ./helpers { add_window, is_about, known_response, response_to }
 
 const whole = Span { name: "whole", first: 0, last: 3 }
 const one = Span { name: "one", first: 2, last: 2 }
@@ -63,7 +63,7 @@ test "a span takes in every recording's accepted windows, and no rejected one" {
 
   tally = averager.tally("door")
   expect tally.rejected_for(:swing_too_large) == 1 and tally.rejected_for(:missing_reading) == 1
-  response = averager.response("door") else panic("no window was accepted")
+  response = known_response(averager)
   expect response.count == 2
   expect is_about(response.span("next")?.mean, 4.0 / 3.0)
   expect is_about(response.span("next")?.standard_error, 1.0 / 3.0)

@@ -2,7 +2,7 @@
 
 import evoked { Averager, Response, Settings, Span }
 import random
-import ./recordings { expect_means, is_about, response_to }
+import ./helpers { Many, expect_means, is_about, known_response, response_to }
 
 const rising: List<F64> = [10.0, 12.0, 14.0, 16.0, 23.0, 20.0]
 const falling: List<F64> = [9.0, 8.0, 7.0, 6.0, 8.0, 4.0]
@@ -38,7 +38,7 @@ fn response_on_climb(start: F64, pulse: F64) -> Response {
 
   averager.finish()
   expect averager.tally("door").accepted == 30
-  averager.response("door") else panic("no window was accepted")
+  known_response(averager)
 }
 
 fn expect_nothing_stands_out(response: Response) {
@@ -69,11 +69,9 @@ test "a straight line never stands out, at any scale and however far it's carrie
   }
 }
 
-type Few = Int where 0 <= it <= 20
-
 test "adding a line of its own to each window changes nothing but the rounding" (
-  before: Few,
-  after: Few,
+  before: Many,
+  after: Many,
   seed: Int,
 ) {
   spans: List<Span> = [Span { name: "all", first: 0, last: after }]
