@@ -1,6 +1,8 @@
 import sim
 import tasks
-import ./tests/helpers { known_response, verdicts }
+import ./tests/helpers {
+  add_window, expect_means, is_about, known_response, one_each_side, verdicts,
+}
 
 const two_each_side = Settings { before: 2, after: 2 }
 
@@ -38,6 +40,20 @@ test "a trigger is pending, and adds nothing, until no reading or event can spoi
 
   expect averager.add(0.0) == [Outcome { trigger, verdict: :accepted }]
   expect averager.pending().is_empty() and averager.tally("door").accepted == 1
+}
+
+test "with no readings after it, a trigger's own reading brings its verdict" {
+  var averager = Averager(Settings { before: 1, after: 0 })
+  for position in [1, 2, 4] { averager.trigger("door", position) }
+  expect averager.add(10.0).is_empty()
+  expect verdicts(averager.add(14.0)) == [:accepted]
+  expect verdicts(averager.add(99.0)) == [:rejected(:overlapped)]
+  expect averager.add(20.0).is_empty()
+  expect verdicts(averager.add(26.0)) == [:accepted]
+
+  peak = known_response(averager).peak(3.0)
+  expect is_about(peak?.height, 5.0) and is_about(peak?.standard_error, 1.0)
+  expect peak?.delay == 0 and peak?.recovery is none
 }
 
 test "a trigger needs a full set of readings before it" {
@@ -137,6 +153,18 @@ test "an event counts in the recording that it's reported in, even if it came ju
   expect verdicts(averager.add_zeros(7)) == [expected]
 }
 
+test "an event that was still to come when its recording ended overlaps nothing in the next" {
+  var averager = Averager(one_each_side)
+  averager.trigger("valve", 4)
+  averager.add_zeros(3)
+  expect verdicts(averager.finish()) == [:rejected(:after_end)]
+
+  averager.trigger("door", 4)
+  expect averager.add_all([0.0, 7.0, 0.0]).is_empty()
+  expect verdicts(averager.add(0.0)) == [:accepted]
+  expect_means(averager.response("door"), [0.0, 7.0, 0.0])
+}
+
 test "a window is rejected if another event's response reaches into it" {
   overlapped = Verdict.rejected(:overlapped)
   (gap, first, second) = each(
@@ -160,6 +188,45 @@ test "overlapping windows are each averaged whole, if that's allowed" {
   averager.trigger("door", 3)
   averager.add_all([0.0, 0.0, 4.0, 8.0, 4.0, 0.0])
   expect averager.means("door") == [-1.0, 1.0, 5.0, 5.0, 1.0]
+}
+
+test "triggers at one position get their verdicts in order of label, but are listed as reported" {
+  allows_overlap = each(true, false)
+  var averager = Averager(Settings { ..one_each_side, allows_overlap })
+  for label in ["b", "a", "B"] { averager.trigger(label, 1) }
+  expect averager.add_all([0.0, 5.0]).is_empty()
+  if not allows_overlap {
+    expect averager.add(0.0).is_empty() and averager.pending().size == 3
+  }
+
+  outcomes = averager.add(0.0)
+  verdict: Verdict = if allows_overlap { :accepted } else { :rejected(:overlapped) }
+  expect outcomes.map(outcome => outcome.trigger.label) == ["B", "a", "b"]
+  expect verdicts(outcomes) == List.filled(3, verdict)
+  expect averager.labels() == ["b", "a", "B"]
+  if allows_overlap {
+    for label in averager.labels() { expect_means(averager.response(label), [0.0, 5.0, 0.0]) }
+  }
+}
+
+test "windows that share flawed readings are each rejected for their own first reason" {
+  var averager = Averager(Settings { ..one_each_side, allows_overlap: true, max_swing: 5.0 })
+  for position in 1..=7 { averager.trigger("door", position) }
+  outcomes = averager.add_all([0.0, F64.infinity()])
+    + averager.add_missing()
+    + averager.add_all([F64.infinity(), 9.0, 0.0, 0.0, 2.0, 0.0])
+
+  expect verdicts(outcomes) == [
+    :rejected(:missing_reading),
+    :rejected(:missing_reading),
+    :rejected(:missing_reading),
+    :rejected(:reading_too_large),
+    :rejected(:swing_too_large),
+    :accepted,
+    :accepted,
+  ]
+
+  expect_means(averager.response("door"), [0.0, 1.0, 1.0])
 }
 
 test "an event whose own window was refused still disturbs the next" {
@@ -209,6 +276,20 @@ test "a trigger that's reported twice is averaged once, and doesn't disturb itse
   averager.trigger("door", 2)
   expect averager.trigger("door", 2) == :rejected(:duplicate)
   expect verdicts(averager.add_zeros(7)) == [:accepted]
+}
+
+test "a reading may be as large as 1e290, up or down, and no larger" {
+  beyond = 1e290.nextafter(F64.infinity())
+  var averager = Averager(one_each_side), outcomes = List<Outcome>()
+  for reading in [1e290, beyond, -1e290, -beyond] {
+    outcomes.append(add_window(edit averager, [0.0, reading, 0.0]))
+  }
+
+  too_large = Verdict.rejected(:reading_too_large)
+  expect verdicts(outcomes + averager.finish()) == [:accepted, too_large, :accepted, too_large]
+
+  point = known_response(averager).at(0)
+  expect point?.mean == 0.0 and is_about(point?.standard_error.map(error => error / 1e290), 1.0)
 }
 
 test "the largest usable readings give a finite response" {

@@ -180,6 +180,30 @@ test "a trigger that was pending can be reported again, but one that was accepte
   expect_means(averager.response("door"), [0.0, 6.0, 0.0])
 }
 
+test "a closed-out event overlaps another label at its position, but not its own second report" {
+  (label, verdict) = each(("new", Verdict.rejected(:overlapped)), ("old", Verdict.accepted))
+  var averager = Averager(one_each_side)
+  averager.trigger("old", 4)
+  averager.close_out("old")
+  averager.trigger(label, 4)
+  expect verdicts(averager.add_all(List.filled(7, 0.0))) == [verdict]
+  expect averager.labels() == [label]
+}
+
+test "closing out a label in a copy leaves the original alone" {
+  var original = Averager(one_each_side)
+  original.trigger("door", 1)
+  original.add_all([0.0, 3.0])
+
+  var duplicate = copy original
+  last = duplicate.close_out("door")
+  expect last.outcomes == [closed_out(1)] and last.tally.rejected_for(:closed_out) == 1
+
+  expect verdicts(original.add_all([0.0, 0.0])) == [:accepted]
+  expect_means(original.response("door"), [0.0, 3.0, 0.0])
+  expect duplicate.labels().is_empty() and duplicate.position() == 2
+}
+
 fn for_valve(outcomes: [Outcome]) -> List<Outcome> {
   outcomes.filter(outcome => outcome.trigger.label == "valve")
 }

@@ -9,7 +9,11 @@ pub type Many = Int where 0 <= it <= 20
 pub const one_each_side = Settings { before: 1, after: 1 }
 
 // Adds a whole window, with a trigger at its offset 0.
-pub fn add_window(edit averager: Averager, window: [F64], label: Str = "door") {
+pub fn add_window(
+  edit averager: Averager,
+  window: [F64],
+  label: Str = "door",
+) -> ignorable List<Outcome> {
   averager.trigger(label, averager.position() + averager.settings.before)
   averager.add_all(window)
 }

@@ -80,6 +80,17 @@ test "a window of large readings only raises the limit if they vary" {
   expect response_to(one_each_side, [tiny, tiny, [1e9, 1e9, 1e9 + 1.0]]).peak(1.5) is none
 }
 
+test "the limit goes by the size of a reading, up or down, in the windows that vary" {
+  windows: List<List<F64>> = [[-8.0, -2.0, -8.0], [3.0, 4.0, 3.0], [100.0, 100.0, 100.0]]
+  expect response_to(one_each_side, windows).rounding_limit.is_near(9.6e-14, 1e-28)
+}
+
+test "if no window varies, the limit is at its least, and there's no peak" {
+  response = response_to(one_each_side, [[100.0, 100.0, 100.0], [0.0, -0.0, 0.0]])
+  expect response.rounding_limit.is_near(2.7e-322, 1e-323)
+  expect response.peak(0.0) is none
+}
+
 type Usable = F64 where -1e290 <= it <= 1e290
 
 test "the value that a window is stuck at changes nothing in the response" (
