@@ -67,8 +67,9 @@ pub type Averager {
       and not rules.is_due(waiting.position, @history.end, @settings)
   }
 
-  // A trigger at a closed position would be refused, so none can join the queue at or before one.
-  claim if @ledger.latest_closed is some(latest) {
+  // A trigger at or before the latest past event would be refused, so none can join the queue
+  // there.
+  claim if @ledger.past.latest is some(latest) {
     latest - @settings.before < @recording_start
       or rules.is_too_late(latest, @history.end, @settings)
   }
@@ -210,7 +211,7 @@ pub fn Averager.finish(edit self) -> ignorable List<Outcome> {
 
   outcomes = settle.through(Int.max_value(), edit @ledger, edit @averages, edit @history, @settings)
   @recording_start = @history.end
-  @ledger.forget_closed()
+  @ledger.forget_events()
   outcomes
 }
 

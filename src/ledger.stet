@@ -2,6 +2,7 @@
 
 import sorted { Entry, SortedMap }
 import ./accounts { Accounts }
+import ./past_events { PastEvents }
 import ./tally { Tally }
 import ./trigger { Admission, Outcome, Reason, Trigger, Verdict }
 
@@ -9,47 +10,34 @@ part proofs/ledger
 
 pub type Ledger {
   queue: SortedMap<Trigger, ()>,
-  // Triggers that were pending when their label was closed out. They're still events that overlap
-  // others, and may be far ahead, where `latest_closed` can't stand for them.
-  withdrawn: SortedMap<Trigger, ()>,
+  pub readonly past: PastEvents,
   accounts: Accounts,
-  // The latest position of a trigger that was refused or settled. That's all that needs to be
-  // remembered of those to notice an overlap, as `first_has_neighbor` claims.
-  pub readonly latest_closed: Int? = none,
   // For proofs only: every trigger that was reported in this recording, whatever became of it.
   pub readonly events: ProofOnly<List<Trigger>> = proof_only([]),
 }
-  claim @queue.is_valid() and @withdrawn.is_valid()
+  claim @queue.is_valid()
 
   // A label's pending count is the number of its triggers that really are waiting.
   claim every label: Text {
     @accounts.tally(label).pending == count_for(@queue.entries(), label)
   }
 
-  claim every waiting in @waiting() { @events.has(waiting) }
   claim every entry in @queue.entries() { @accounts.holds(entry.key) }
-  claim every entry in @withdrawn.entries() {
-    @events.has(entry.key) and not @waiting().has(entry.key)
-  }
 
-  // `latest_closed` is the position of a closed trigger, and only withdrawn ones come after it.
-  claim if @latest_closed is some(latest) {
-    any event in @events { event.position == latest and not @waiting().has(event) }
+  // Each event is either pending or past, and never both.
+  claim every event: Trigger {
+    @events.has(event) == (@waiting().has(event) or @past.all.has(event))
   }
-  claim every event in @events {
-    @waiting().has(event)
-      or @withdrawn.has(event)
-      or (@latest_closed is some(latest) and event.position <= latest)
-  }
+  claim every waiting in @waiting() { not @past.all.has(waiting) }
 
 pub fn Ledger.new() -> Ledger {
-  Ledger { queue: SortedMap.new(), withdrawn: SortedMap.new(), accounts: Accounts() }
+  Ledger { queue: SortedMap.new(), past: PastEvents(), accounts: Accounts() }
 }
 
 // Counts a new trigger, and queues it unless there's a reason to refuse it.
 pub fn Ledger.admit(edit self, trigger: Trigger, refusal: Reason?) -> Admission {
-  // A trigger that was closed never joins the queue again.
-  proved require if refusal is none and @latest_closed is some(latest) { latest < trigger.position }
+  // A trigger that was refused or judged never joins the queue again.
+  proved require if refusal is none and @past.latest is some(latest) { latest < trigger.position }
 
   claim @events == old @events + [trigger]
 
@@ -72,9 +60,7 @@ pub fn Ledger.admit(edit self, trigger: Trigger, refusal: Reason?) -> Admission 
   // An event disturbs its neighbors even if its own window can't be used. But a second report of a
   // pending trigger is the same event, however late it comes.
   @events = proof_only(@events + [trigger])
-  if refusal is not none and not @queue.has(trigger) {
-    note_closed(edit @latest_closed, trigger.position)
-  }
+  if refusal is not none and not @queue.has(trigger) { @past.add(trigger) }
 
   admission: Admission = match refusal {
     some(reason) => :rejected(reason)
@@ -82,8 +68,8 @@ pub fn Ledger.admit(edit self, trigger: Trigger, refusal: Reason?) -> Admission 
     none => if @queue.put(trigger, ()) is none { :pending } else { :rejected(:duplicate) }
   }
 
-  // A withdrawn trigger that's reported again is the same event, so it doesn't overlap itself.
-  if admission is :pending and not @withdrawn.is_empty() { _ = @withdrawn.remove(trigger) }
+  // A closed-out trigger that's reported again is the same event, so it doesn't overlap itself.
+  if admission is :pending { @past.remove(trigger) }
 
   @accounts.admit(trigger, admission)
   admission
@@ -114,14 +100,14 @@ pub fn Ledger.settle_first(edit self, verdict: Verdict) -> Trigger {
     other == result.label or identical(@tally(other), (old self).tally(other))
   }
 
-  claim @latest_closed == max(result.position, old @latest_closed else result.position)
+  claim @past.latest == max(result.position, old @past.latest else result.position)
 
   entry = @queue.pop_first() else never
   @accounts.settle(entry.key, verdict)
   proof waits_in_order(old self)
   prove every later in @queue.entries() { entry.key < later.key }
   proof keeps_positions(old @accounts, @accounts, @queue.entries(), entry.key)
-  note_closed(edit @latest_closed, entry.key.position)
+  @past.add(entry.key)
   entry.key
 }
 
@@ -177,23 +163,16 @@ fn Ledger.withdraw(edit self, trigger: Trigger) -> Bool {
 
   if @queue.remove(trigger) is none { return false }
   proof loses_only((old @queue).entries(), @queue.entries(), trigger)
-  _ = @withdrawn.put(trigger, ())
+  @past.add_closed_out(trigger)
   @accounts.settle(trigger, :rejected(:closed_out))
   proof keeps_positions(old @accounts, @accounts, @queue.entries(), trigger)
   true
 }
 
-// Lets `latest_closed` stand for the withdrawn triggers up to this position, so they don't pile up.
 pub fn Ledger.prune_withdrawn(edit self, last: Int) {
-  claim every entry in @withdrawn.entries() { entry.key.position > last }
-  claim @latest_closed == old @latest_closed or (@latest_closed else last) <= last
+  claim @past.latest == old @past.latest or (@past.latest else last) <= last
 
-  while @withdrawn.first()?.key.position is some(position) and position <= last {
-    decreases @withdrawn.size
-
-    _ = @withdrawn.pop_first()
-    note_closed(edit @latest_closed, position)
-  }
+  @past.fold_through(last)
 }
 
 // Removes a label's tally, and returns it. The other labels keep their order.
@@ -212,33 +191,21 @@ pub fn Ledger.remove_tally(edit self, label: Str) -> Tally {
 // Whether any trigger but the earliest pending one is in low..=high, a range around that one.
 pub fn Ledger.first_has_neighbor(self, low: Int, high: Int) -> Bool {
   proved require @waiting().size > 0 and low <= @waiting()[0].position <= high
-  proved require (@latest_closed else high) <= high
+  proved require (@past.latest else high) <= high
 
   claim result == any event in @events { event != @waiting()[0] and low <= event.position <= high }
 
-  if @latest_closed is some(previous) and previous >= low { return true }
-  if not @withdrawn.is_empty() and @has_withdrawn_in(low, high) { return true }
+  if @past.has_any_in(low, high) { return true }
   @queue.iter().get(1) is some(next) and next.key.position <= high
 }
 
-fn Ledger.has_withdrawn_in(self, low: Int, high: Int) -> Bool {
-  claim result == any entry in @withdrawn.entries() { low <= entry.key.position <= high }
-
-  // The empty label comes before every other.
-  from_low = @withdrawn.iter().at_least(Trigger { position: low, label: "" })
-  from_low.first() is some(next) and next.key.position <= high
-}
-
-// Keeps the triggers that have a verdict from being the neighbors of later ones.
-pub fn Ledger.forget_closed(edit self) {
+// Ends a recording, so that its events aren't the neighbors of later ones.
+pub fn Ledger.forget_events(edit self) {
   proved require @waiting().size == 0
 
-  @latest_closed = none
-  @withdrawn.clear()
+  @past = PastEvents()
   @events = proof_only([])
 }
-
-fn note_closed(edit latest: Int?, position: Int) { latest = max(position, latest else position) }
 
 pub fn Ledger.pending(self) -> List<Trigger> {
   claim result == @waiting()

@@ -44,9 +44,7 @@ test "a withdrawn trigger is still a neighbor, even once it's pruned" {
   for trigger in [at(4, ""), at(6, "valve"), at(9, "")] { _ = ledger.admit(trigger, none) }
   _ = ledger.withdraw_all("")
 
-  (last, kept) = each((3, 2), (4, 1))
-  ledger.prune_withdrawn(last)
-  expect ledger.withdrawn.size == kept
+  ledger.prune_withdrawn(each(3, 4))
   expect ledger.first_has_neighbor(4, 8) and ledger.first_has_neighbor(5, 9)
   expect not ledger.first_has_neighbor(5, 8)
 

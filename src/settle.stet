@@ -39,8 +39,7 @@ pub inline fn through(
   claim fits_windows(averages, settings)
   claim keeps_counts(ledger, averages, old ledger, old averages)
   claim ledger.events == (old ledger).events
-  claim ledger.latest_closed == (old ledger).latest_closed
-    or (ledger.latest_closed else last) <= last
+  claim ledger.past.latest == (old ledger).past.latest or (ledger.past.latest else last) <= last
 
   var outcomes = List<Outcome>()
   while ledger.first_position() is some(position) and position <= last {
@@ -205,10 +204,11 @@ spec fn holds_windows(history: History, ledger: Ledger, settings: Settings) -> B
   every waiting in ledger.waiting() { waiting.position - settings.before >= history.start() }
 }
 
-// No closed trigger is past the end of a pending one's window, where it would hide a nearer one.
+// The latest past event isn't beyond any pending trigger's window, where it would hide a nearer
+// one.
 spec fn sees_overlaps(ledger: Ledger, settings: Settings) -> Bool {
   every waiting in ledger.waiting() {
-    if ledger.latest_closed is some(latest) { latest <= waiting.position + settings.after }
+    if ledger.past.latest is some(latest) { latest <= waiting.position + settings.after }
   }
 }
 
