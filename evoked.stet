@@ -48,7 +48,7 @@ pub type Averager {
 }
   // A label's average is made of exactly as many windows as it has accepted triggers.
   claim every label: Text {
-    (@averages.get(label)?.count() else 0) == @ledger.tally(label).accepted
+    (@averages.get(label)?.count() else 0) == @ledger.accounts.tally(label).accepted
   }
 
   claim settle.fits_windows(@averages, @settings)
@@ -235,7 +235,7 @@ pub fn Averager.close_out(edit self, label: Str) -> ignorable FinalReport {
   claim every outcome in result.outcomes { outcome.verdict == :rejected(:closed_out) }
 
   // The report loses no trigger and no window.
-  claim ledger.counts_withdrawn(result.tally, (old self).tally(label), result.outcomes.size)
+  claim ledger.counts_closed_out(result.tally, (old self).tally(label), result.outcomes.size)
   claim result.tally.pending == 0
   claim identical(result.response, (old self).response(label))
 
@@ -256,10 +256,8 @@ pub fn Averager.close_out(edit self, label: Str) -> ignorable FinalReport {
   claim identical(self, Averager { ..old self, ledger: @ledger, averages: @averages })
 
   last_response = @response(label)
-  outcomes = @ledger.withdraw_all(label)
-  last_tally = @ledger.remove_tally(label)
+  (last_tally, outcomes) = @ledger.close_out(label, @last_due())
   @averages.swap_remove(label)
-  @ledger.prune_withdrawn(@last_due())
   FinalReport { tally: last_tally, response: last_response, outcomes }
 }
 
@@ -304,14 +302,14 @@ pub fn Averager.response(self, label: Str) -> Response? {
   response.of(try @averages.get(label), @settings)
 }
 
-pub fn Averager.tally(self, label: Str) -> Tally { @ledger.tally(label) }
+pub fn Averager.tally(self, label: Str) -> Tally { @ledger.accounts.tally(label) }
 
 // Every label that has had a trigger, in the order in which they were first reported. Triggers from
 // before a label was closed out don't count.
 pub fn Averager.labels(self) -> List<Text> {
-  claim result == @ledger.listed()
+  claim result == @ledger.accounts.order
 
-  @ledger.labels()
+  @ledger.accounts.labels()
 }
 
 // The triggers that have no verdict yet, earliest first.
@@ -361,12 +359,12 @@ spec fn is_out_of_reach(judged: Trigger, reading_count: Int, settings: Settings)
 // What every call that returns outcomes promises of them.
 spec fn settles(now: Averager, was: Averager, outcomes: [Outcome]) -> Bool {
   identical(now.settings, was.settings)
-    and now.ledger.listed() == was.ledger.listed()
+    and now.ledger.accounts.order == was.ledger.accounts.order
     // They're just the triggers that stopped being pending, each once and in order.
     and was.ledger.waiting() == outcomes.map(outcome => outcome.trigger) + now.ledger.waiting()
     and rules.are_judged(outcomes, now.history.all, was.ledger.events, now.settings)
     and settle.averages_accepted(
       now.averages, was.averages, outcomes, now.history.all, now.settings,
     )
-    and settle.counts_outcomes(now.ledger, was.ledger, outcomes)
+    and settle.counts_outcomes(now.ledger.accounts, was.ledger.accounts, outcomes)
 }

@@ -79,7 +79,12 @@ pub fn Accounts.settle(edit self, trigger: Trigger, verdict: Verdict) {
 
 // Forgets a label, and returns its tally. The other labels keep their order.
 pub fn Accounts.remove(edit self, label: Str) -> Tally {
+  claim identical(result, (old self).tally(label)) and identical(@tally(label), Tally())
   claim @order == (old @order).filter(other => other != label)
+  claim every other: Text {
+    other == label or identical(@tally(other), (old self).tally(other))
+  }
+
   claim every other: Trigger {
     other.label == label or @holds(other) == (old self).holds(other)
   }

@@ -1,4 +1,6 @@
-// Keeps the triggers that are waiting for a verdict, and a tally of all the triggers by label.
+// Moves triggers from the queue to the past events, and keeps their labels' accounts in step.
+//
+// A trigger is refused as it's reported, or else it's pending until it's judged or closed out.
 
 import sorted { Entry, SortedMap }
 import ./accounts { Accounts }
@@ -11,7 +13,7 @@ part proofs/ledger
 pub type Ledger {
   queue: SortedMap<Trigger, ()>,
   pub readonly past: PastEvents,
-  accounts: Accounts,
+  pub readonly accounts: Accounts,
   // For proofs only: every trigger that was reported in this recording, whatever became of it.
   pub readonly events: ProofOnly<List<Trigger>> = proof_only([]),
 }
@@ -42,12 +44,13 @@ pub fn Ledger.admit(edit self, trigger: Trigger, refusal: Reason?) -> Admission 
   claim @events == old @events + [trigger]
 
   // The trigger is counted once, under its own label and in the state that's returned.
-  spec before = (old self).tally(trigger.label)
-  claim @tally(trigger.label).triggers == before.triggers + 1
-  claim @tally(trigger.label).accepted == before.accepted
-  claim @tally(trigger.label).pending == before.pending + if result is :pending { 1 } else { 0 }
+  spec before = (old @accounts).tally(trigger.label)
+  claim @accounts.tally(trigger.label).triggers == before.triggers + 1
+  claim @accounts.tally(trigger.label).accepted == before.accepted
+  claim @accounts.tally(trigger.label).pending
+    == before.pending + if result is :pending { 1 } else { 0 }
   claim every other: Text {
-    other == trigger.label or identical(@tally(other), (old self).tally(other))
+    other == trigger.label or identical(@accounts.tally(other), (old @accounts).tally(other))
   }
 
   // It joins the queue if it's pending, and no other trigger joins or leaves.
@@ -86,18 +89,18 @@ pub fn Ledger.first_position(self) -> Int? {
 }
 
 // Gives the earliest pending trigger its verdict, and returns that trigger.
-pub fn Ledger.settle_first(edit self, verdict: Verdict) -> Trigger {
+pub fn Ledger.record_verdict(edit self, verdict: Verdict) -> Trigger {
   proved require @waiting().size > 0
 
   // One trigger moves from pending to its verdict, and no other count changes.
   claim (old self).first_position() == result.position
   claim (old self).waiting() == [result] + @waiting()
-  claim @tally(result.label).triggers == (old self).tally(result.label).triggers
-  claim @tally(result.label).pending == (old self).tally(result.label).pending - 1
-  claim @tally(result.label).accepted
-    == (old self).tally(result.label).accepted + if verdict is :accepted { 1 } else { 0 }
+  claim @accounts.tally(result.label).triggers == (old @accounts).tally(result.label).triggers
+  claim @accounts.tally(result.label).pending == (old @accounts).tally(result.label).pending - 1
+  claim @accounts.tally(result.label).accepted
+    == (old @accounts).tally(result.label).accepted + if verdict is :accepted { 1 } else { 0 }
   claim every other: Text {
-    other == result.label or identical(@tally(other), (old self).tally(other))
+    other == result.label or identical(@accounts.tally(other), (old @accounts).tally(other))
   }
 
   claim @past.latest == max(result.position, old @past.latest else result.position)
@@ -111,17 +114,28 @@ pub fn Ledger.settle_first(edit self, verdict: Verdict) -> Trigger {
   entry.key
 }
 
+// Rejects a label's pending triggers and removes its account, and returns its last tally and their
+// outcomes. Every other trigger up to the position `last_due` has been judged.
+pub fn Ledger.close_out(edit self, label: Str, last_due: Int) -> (Tally, List<Outcome>) {
+  claim @past.latest == old @past.latest or (@past.latest else last_due) <= last_due
+
+  outcomes = @close_out_pending(label)
+  @past.fold_through(last_due)
+  (@accounts.remove(label), outcomes)
+}
+
 // Rejects each of a label's pending triggers, and returns their outcomes.
-pub fn Ledger.withdraw_all(edit self, label: Str) -> List<Outcome> {
+fn Ledger.close_out_pending(edit self, label: Str) -> List<Outcome> {
   claim @waiting() == (old self).waiting().filter(it => it.label != label)
   claim result.map(it => it.trigger) == (old self).waiting().filter(it => it.label == label)
   claim every outcome in result { outcome.verdict == :rejected(:closed_out) }
-  claim @tally(label).pending == 0 and withdraws(self, old self, label, result.size)
+  claim @accounts.tally(label).pending == 0
+    and closes_out(@accounts, old @accounts, label, result.size)
 
   positions = @accounts.positions(label).sorted()
   var triggers = List<Trigger>()
   for index, position in positions {
-    invariant withdraws(self, old self, label, triggers.size)
+    invariant closes_out(@accounts, old @accounts, label, triggers.size)
     invariant is_in_order(triggers)
 
     // Each of the label's triggers has moved to the list, or its position is still to come.
@@ -140,7 +154,7 @@ pub fn Ledger.withdraw_all(edit self, label: Str) -> List<Outcome> {
     }
 
     trigger = Trigger { position, label }
-    if @withdraw(trigger) { triggers.push(trigger) }
+    if @close_out_one(trigger) { triggers.push(trigger) }
   }
 
   proof waits_in_order(old self)
@@ -150,13 +164,13 @@ pub fn Ledger.withdraw_all(edit self, label: Str) -> List<Outcome> {
 }
 
 // Rejects a trigger as closed out if it's pending, and returns whether it was.
-fn Ledger.withdraw(edit self, trigger: Trigger) -> Bool {
+fn Ledger.close_out_one(edit self, trigger: Trigger) -> Bool {
   proved require every waiting in @waiting() {
     waiting.label != trigger.label or waiting.position >= trigger.position
   }
 
   claim result == (old self).waiting().has(trigger)
-  claim withdraws(self, old self, trigger.label, if result { 1 } else { 0 })
+  claim closes_out(@accounts, old @accounts, trigger.label, if result { 1 } else { 0 })
   claim every other: Trigger {
     @waiting().has(other) == ((old self).waiting().has(other) and other != trigger)
   }
@@ -167,25 +181,6 @@ fn Ledger.withdraw(edit self, trigger: Trigger) -> Bool {
   @accounts.settle(trigger, :rejected(:closed_out))
   proof keeps_positions(old @accounts, @accounts, @queue.entries(), trigger)
   true
-}
-
-pub fn Ledger.prune_withdrawn(edit self, last: Int) {
-  claim @past.latest == old @past.latest or (@past.latest else last) <= last
-
-  @past.fold_through(last)
-}
-
-// Removes a label's tally, and returns it. The other labels keep their order.
-pub fn Ledger.remove_tally(edit self, label: Str) -> Tally {
-  proved require @tally(label).pending == 0
-
-  claim identical(result, (old self).tally(label)) and identical(@tally(label), Tally())
-  claim @labels() == (old self).labels().filter(other => other != label)
-  claim every other: Text {
-    other == label or identical(@tally(other), (old self).tally(other))
-  }
-
-  @accounts.remove(label)
 }
 
 // Whether any trigger but the earliest pending one is in low..=high, a range around that one.
@@ -220,24 +215,16 @@ pub fn Ledger.pending(self) -> List<Trigger> {
   @queue.keys()
 }
 
-pub fn Ledger.labels(self) -> List<Text> {
-  claim result == @listed()
-
-  @accounts.labels()
-}
-
-pub fn Ledger.tally(self, label: Str) -> Tally { @accounts.tally(label) }
-
 // This many of a label's triggers were rejected as closed out, and no other label was touched.
-spec fn withdraws(now: Ledger, was: Ledger, label: Str, count: Int) -> Bool {
-  counts_withdrawn(now.tally(label), was.tally(label), count)
-    and now.listed() == was.listed()
+spec fn closes_out(now: Accounts, was: Accounts, label: Str, count: Int) -> Bool {
+  counts_closed_out(now.tally(label), was.tally(label), count)
+    and now.order == was.order
     and every other: Text {
       other == label or identical(now.tally(other), was.tally(other))
     }
 }
 
-pub spec fn counts_withdrawn(now: Tally, was: Tally, count: Int) -> Bool {
+pub spec fn counts_closed_out(now: Tally, was: Tally, count: Int) -> Bool {
   now.triggers == was.triggers
     and now.accepted == was.accepted
     and now.pending == was.pending - count
@@ -253,6 +240,3 @@ spec fn count_for(entries: [Entry<Trigger, ()>], label: Str) -> Int {
 
 // The pending triggers, earliest first.
 pub spec fn Ledger.waiting(self) -> [Trigger] { @queue.entries().map(entry => entry.key) }
-
-// The labels, in the order of their first reports.
-pub spec fn Ledger.listed(self) -> [Text] { @accounts.order }

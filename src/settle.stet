@@ -3,6 +3,7 @@
 // These functions take an Averager's fields one by one, since its claims don't hold while some of
 // its triggers are due.
 
+import ./accounts { Accounts }
 import ./history { History }
 import ./label_average { LabelAverage }
 import ./ledger { Ledger }
@@ -33,7 +34,7 @@ pub inline fn through(
   // Each is judged by the rules, averaged if it's accepted, and counted.
   claim rules.are_judged(result, history.all, ledger.events, settings)
   claim averages_accepted(averages, old averages, result, history.all, settings)
-  claim counts_outcomes(ledger, old ledger, result)
+  claim counts_outcomes(ledger.accounts, old ledger.accounts, result)
 
   // What an Averager needs to restore its own claims.
   claim fits_windows(averages, settings)
@@ -47,16 +48,16 @@ pub inline fn through(
 
     // Triggers move from the front of the queue to the outcomes, and none is lost on the way.
     invariant (old ledger).waiting() == outcomes.map(outcome => outcome.trigger) + ledger.waiting()
-    invariant counts_outcomes(ledger, old ledger, outcomes)
+    invariant counts_outcomes(ledger.accounts, old ledger.accounts, outcomes)
 
-    outcomes.push(settle_first(position, edit ledger, edit averages, edit history, settings))
+    outcomes.push(judge_first(position, edit ledger, edit averages, edit history, settings))
   }
 
   outcomes
 }
 
 // Judges the earliest pending trigger, which is at this position, and averages it if it's sound.
-fn settle_first(
+fn judge_first(
   position: Int,
   edit ledger: Ledger,
   edit averages: Map<Text, LabelAverage>,
@@ -71,7 +72,7 @@ fn settle_first(
   claim keeps_counts(ledger, averages, old ledger, old averages)
 
   claim (old ledger).waiting() == [result.trigger] + ledger.waiting()
-  claim counts_outcomes(ledger, old ledger, [result])
+  claim counts_outcomes(ledger.accounts, old ledger.accounts, [result])
   claim result.verdict == rules.verdict(result.trigger, history.all, ledger.events, settings)
 
   // A window only ever changes its own label's average, and only if it's accepted.
@@ -121,7 +122,7 @@ fn settle_first(
   }
 
   readings = history.window(position - settings.before, settings.width())
-  accepted = ledger.settle_first(:accepted)
+  accepted = ledger.record_verdict(:accepted)
   edit average = averages.get_or_insert_by(accepted.label, () => {
     LabelAverage(readings.size, settings.spans.size)
   })
@@ -143,7 +144,7 @@ fn is_overlapped(position: Size, ledger: Ledger, settings: Settings) -> Bool {
 fn reject_first(edit ledger: Ledger, reason: Reason) -> Outcome {
   proved require ledger.waiting().size > 0
 
-  Outcome { trigger: ledger.settle_first(:rejected(reason)), verdict: :rejected(reason) }
+  Outcome { trigger: ledger.record_verdict(:rejected(reason)), verdict: :rejected(reason) }
 }
 
 // Each label's average has gained the windows of its accepted outcomes. If there are none, it's
@@ -170,7 +171,7 @@ pub spec fn windows_of(averages: Map<Text, LabelAverage>, label: Str) -> [List<F
 }
 
 // No label has gained or lost a trigger, and each outcome is counted under its label and verdict.
-pub spec fn counts_outcomes(now: Ledger, was: Ledger, outcomes: [Outcome]) -> Bool {
+pub spec fn counts_outcomes(now: Accounts, was: Accounts, outcomes: [Outcome]) -> Bool {
   every label: Text {
     now.tally(label).triggers == was.tally(label).triggers
       and now.tally(label).accepted
@@ -195,7 +196,7 @@ spec fn keeps_counts(
 ) -> Bool {
   every label: Text {
     (averages.get(label)?.count() else 0) - (old_averages.get(label)?.count() else 0)
-      == ledger.tally(label).accepted - old_ledger.tally(label).accepted
+      == ledger.accounts.tally(label).accepted - old_ledger.accounts.tally(label).accepted
   }
 }
 
