@@ -6,7 +6,7 @@ test "the positions of settled triggers don't pile up, and no pending one's is l
     if position < backlog { continue }
 
     accounts.settle(Trigger { position: position - backlog, label: "door" }, :accepted)
-    held = accounts.positions("door")
+    held = accounts.maybe_pending("door")
     expect held.size <= 2 * backlog
     for pending in position - backlog + 1..=position { expect held.has(pending) }
   }
@@ -17,6 +17,6 @@ test "nor do those of triggers that were far ahead when their recording ended" {
   for position in reverse 1000..1100 {
     accounts.admit(Trigger { position, label: "door" }, :pending)
     accounts.settle(Trigger { position, label: "door" }, :rejected(:after_end))
-    expect accounts.positions("door").is_empty()
+    expect accounts.maybe_pending("door").is_empty()
   }
 }

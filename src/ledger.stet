@@ -24,7 +24,7 @@ pub type Ledger {
     @accounts.tally(label).pending == count_for(@queue.entries(), label)
   }
 
-  claim every entry in @queue.entries() { @accounts.holds(entry.key) }
+  claim every entry in @queue.entries() { @accounts.lists(entry.key) }
 
   // Each event is either pending or past, and never both.
   claim every event: Trigger {
@@ -132,7 +132,7 @@ fn Ledger.close_out_pending(edit self, label: Str) -> List<Outcome> {
   claim @accounts.tally(label).pending == 0
     and closes_out(@accounts, old @accounts, label, result.size)
 
-  positions = @accounts.positions(label).sorted()
+  positions = @accounts.maybe_pending(label).sorted()
   var triggers = List<Trigger>()
   for index, position in positions {
     invariant closes_out(@accounts, old @accounts, label, triggers.size)

@@ -34,11 +34,11 @@ proof fn keeps_positions(
   require now.drops_only_settled(was, settled)
   require now.tally(settled.label).pending == count_for(queue, settled.label)
   require every entry in queue {
-    was.holds(entry.key)
+    was.lists(entry.key)
       and (entry.key.label != settled.label or entry.key.position > settled.position)
   }
 
-  claim every entry in queue { now.holds(entry.key) }
+  claim every entry in queue { now.lists(entry.key) }
 }
 
 // What a SortedMap says of a removal, in terms of members.
