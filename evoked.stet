@@ -16,6 +16,7 @@ import ./src/response
 import ./src/rules
 import ./src/settings
 import ./src/settle
+import ./src/survey { Survey }
 import ./src/tally
 import ./src/trigger
 import ./src/window
@@ -41,6 +42,7 @@ pub type Share = response.Share
 pub type Averager {
   pub readonly settings: Settings,
   history: History,
+  survey: Survey,
   // The position of the current recording's first reading.
   recording_start: Size,
   ledger: Ledger,
@@ -52,6 +54,7 @@ pub type Averager {
   }
 
   claim settle.fits_windows(@averages, @settings)
+  claim @survey.describes(@history)
 
   // The history is no longer than one window and the wait for late triggers.
   claim @history.capacity
@@ -89,7 +92,14 @@ pub fn Averager.new(take settings: Settings) -> Averager {
   if settings.problem() is some(problem) { panic("bad settings, as problem() explains: {problem}") }
 
   history = History(settings.before + 1 + verdict_delay(settings))
-  Averager { settings, history, recording_start: 0, ledger: Ledger(), averages: Map() }
+  Averager {
+    settings,
+    history,
+    survey: Survey(),
+    recording_start: 0,
+    ledger: Ledger(),
+    averages: Map(),
+  }
 }
 
 // The number of readings so far, which is also the position that the next one will have.
@@ -148,7 +158,7 @@ pub fn Averager.add(edit self, reading: F64) -> ignorable List<Outcome> {
   // This reading ends the wait for one more position.
   last = @last_due() + 1
   @history.add(reading)
-  settle.through(last, edit @ledger, edit @averages, edit @history, @settings)
+  settle.through(last, edit @ledger, edit @averages, edit @survey, @history, @settings)
 }
 
 pub fn Averager.add_all(edit self, readings: [F64]) -> ignorable List<Outcome> {
@@ -209,7 +219,8 @@ pub fn Averager.finish(edit self) -> ignorable List<Outcome> {
   claim identical(@history.all, (old @history).all)
   claim @recording_start == @position() and @ledger.events.size == 0
 
-  outcomes = settle.through(Int.max_value(), edit @ledger, edit @averages, edit @history, @settings)
+  outcomes =
+    settle.through(Int.max_value(), edit @ledger, edit @averages, edit @survey, @history, @settings)
   @recording_start = @history.end
   @ledger.forget_events()
   outcomes

@@ -9,6 +9,7 @@ import ./label_average { LabelAverage }
 import ./ledger { Ledger }
 import ./rules
 import ./settings { Settings }
+import ./survey { Survey }
 import ./trigger { Outcome, Reason, Verdict }
 import ./window
 
@@ -18,11 +19,12 @@ pub inline fn through(
   last: Int,
   edit ledger: Ledger,
   edit averages: Map<Text, LabelAverage>,
-  edit history: History,
+  edit survey: Survey,
+  history: History,
   settings: Settings,
 ) -> List<Outcome> {
   proved require holds_windows(history, ledger, settings), fits_windows(averages, settings)
-  proved require sees_overlaps(ledger, settings)
+  proved require sees_overlaps(ledger, settings), survey.describes(history)
 
   claim terminates
 
@@ -37,7 +39,7 @@ pub inline fn through(
   claim counts_outcomes(ledger.accounts, old ledger.accounts, result)
 
   // What an Averager needs to restore its own claims.
-  claim fits_windows(averages, settings)
+  claim fits_windows(averages, settings) and survey.describes(history)
   claim keeps_counts(ledger, averages, old ledger, old averages)
   claim ledger.events == (old ledger).events
   claim ledger.past.latest == (old ledger).past.latest or (ledger.past.latest else last) <= last
@@ -50,7 +52,7 @@ pub inline fn through(
     invariant (old ledger).waiting() == outcomes.map(outcome => outcome.trigger) + ledger.waiting()
     invariant counts_outcomes(ledger.accounts, old ledger.accounts, outcomes)
 
-    outcomes.push(judge_first(position, edit ledger, edit averages, edit history, settings))
+    outcomes.push(judge_first(position, edit ledger, edit averages, edit survey, history, settings))
   }
 
   outcomes
@@ -61,14 +63,15 @@ fn judge_first(
   position: Int,
   edit ledger: Ledger,
   edit averages: Map<Text, LabelAverage>,
-  edit history: History,
+  edit survey: Survey,
+  history: History,
   settings: Settings,
 ) -> Outcome {
   proved require ledger.first_position() == position
   proved require holds_windows(history, ledger, settings), fits_windows(averages, settings)
-  proved require sees_overlaps(ledger, settings)
+  proved require sees_overlaps(ledger, settings), survey.describes(history)
 
-  claim fits_windows(averages, settings)
+  claim fits_windows(averages, settings) and survey.describes(history)
   claim keeps_counts(ledger, averages, old ledger, old averages)
 
   claim (old ledger).waiting() == [result.trigger] + ledger.waiting()
@@ -111,7 +114,7 @@ fn judge_first(
   if position >= history.end - settings.after { return reject_first(edit ledger, :after_end) }
 
   // Only an accepted window is read whole, so that a burst of triggers is cheap to reject.
-  extremes = history.extremes(position - settings.before, settings.width())
+  extremes = survey.move_to(position - settings.before, settings.width(), history)
   proof window.finds_flaws(extremes, history.all[from..to], settings.max_swing)
   if window.flaw(extremes, settings.max_swing) is some(reason) {
     return reject_first(edit ledger, reason)

@@ -1,9 +1,10 @@
 import ./history { History }
+import ./survey { Survey }
 
 fn flaw_in(readings: [F64], max_swing: Positive?) -> Reason? {
-  var history = History(readings.size)
+  var history = History(readings.size), survey = Survey()
   for reading in readings { history.add(reading) }
-  flaw(history.extremes(0, readings.size), max_swing)
+  flaw(survey.move_to(0, readings.size, history), max_swing)
 }
 
 test "a missing or unusable reading spoils the window, wherever it is" {
