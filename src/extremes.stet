@@ -1,4 +1,4 @@
-// The lowest and highest of some readings, which are all that a window's flaws depend on.
+// The lowest and highest of some readings. A window's flaws and magnitude depend on nothing else.
 
 // Both are NaN if any of the readings is missing.
 pub data Extremes { lowest: F64, highest: F64 }
@@ -7,6 +7,7 @@ pub fn Extremes.new(reading: F64) -> Extremes { Extremes { lowest: reading, high
 
 // It compares for itself because `min` and `max`, which also order the two zeros, are slower.
 pub fn Extremes.join(self, other: Extremes) -> Extremes {
+  // A NaN on this side needs no test, since it fails both comparisons and so is kept.
   if other.highest.is_nan() { return other }
   Extremes {
     lowest: if other.lowest < @lowest { other.lowest } else { @lowest },

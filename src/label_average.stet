@@ -1,6 +1,7 @@
 // All that's kept of one label's accepted windows. Its size doesn't depend on how many there are.
 
 import ./average { Average }
+import ./extremes { Extremes }
 import ./rules
 import ./settings { Settings }
 import ./window
@@ -24,8 +25,9 @@ pub fn LabelAverage.new(width: Size, span_count: Size) -> LabelAverage {
 
 pub fn LabelAverage.count(self) -> Size { @points.count }
 
-pub fn LabelAverage.add(edit self, readings: [F64], settings: Settings) {
+pub fn LabelAverage.add(edit self, readings: [F64], extremes: Extremes, settings: Settings) {
   proved require @follows(settings), readings.size == settings.width()
+  proved require extremes.are_of(readings, 0, readings.size), not rules.has_missing(readings)
 
   claim @follows(settings)
   claim identical(@windows, old @windows + [readings])
@@ -34,7 +36,8 @@ pub fn LabelAverage.add(edit self, readings: [F64], settings: Settings) {
   values = window.without_baseline(readings, settings)
   @points.add(values)
   @spans.add(window.span_means(values, settings))
-  magnitude = window.magnitude(readings)
+  proof window.finds_magnitude(extremes, readings)
+  magnitude = window.magnitude(extremes)
   if magnitude > @magnitude { @magnitude = magnitude }
 }
 

@@ -130,7 +130,7 @@ fn judge_first(
     LabelAverage(readings.size, settings.spans.size)
   })
 
-  average.add(readings, settings)
+  average.add(readings, extremes, settings)
   Outcome { trigger: accepted, verdict: :accepted }
 }
 

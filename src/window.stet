@@ -41,17 +41,16 @@ pub proof fn finds_flaws(extremes: Extremes, readings: [F64], max_swing: Positiv
 
 // The size that a window's rounding errors scale with. A flat one leaves exactly zero, so it has no
 // errors, however large its readings are.
-pub fn magnitude(readings: [F64]) -> F64 {
-  claim rules.is_magnitude(result, [readings])
+pub fn magnitude(extremes: Extremes) -> F64 {
+  Extremes { lowest, highest } = extremes
+  if lowest == highest { 0.0 } else { max(lowest.abs(), highest.abs()) }
+}
 
-  if readings.all(reading => reading == readings[0]) { return 0.0 }
+// A window's extremes show the magnitude that the rules find in its readings.
+pub proof fn finds_magnitude(extremes: Extremes, readings: [F64]) {
+  require extremes.are_of(readings, 0, readings.size), not rules.has_missing(readings)
 
-  var largest = 0.0
-  for reading in readings {
-    if reading.abs() > largest { largest = reading.abs() }
-  }
-
-  largest
+  claim rules.is_magnitude(magnitude(extremes), [readings])
 }
 
 // Returns what's left of a window once its level, or its trend, is subtracted.
