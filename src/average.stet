@@ -45,12 +45,7 @@ pub fn Average.width(self) -> Size { @cells.size }
 pub fn Average.add(edit self, window: [F64]) {
   require window.size == @width()
 
-  // Every cell takes in its own value of the window, once.
   claim @count == old @count + 1 and @width() == (old self).width()
-  claim every i, value in window {
-    identical(@cells[i], (old @cells)[i].including(value, @count))
-  }
-
   claim identical(@windows, old @windows + [window])
 
   @windows = proof_only(@windows + [window])

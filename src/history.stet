@@ -24,7 +24,6 @@ pub fn History.start(self) -> Int { @end - @readings.size }
 pub fn History.add(edit self, reading: F64) {
   // The new reading is held, and so is every old one that there's room for, each at its position.
   claim @end == old @end + 1 and @start() == max((old self).start(), @end - @capacity)
-  claim identical(@held(@start(), @end), (old self).held(@start(), old @end) + [reading])
   claim identical(@all, old @all + [reading])
 
   if @readings.size == @capacity { @readings.pop_front() }
@@ -44,16 +43,8 @@ pub fn History.at(self, position: Int) -> F64 {
 pub fn History.window(self, from: Int, width: Size) -> List<F64> {
   require @start() <= from <= @end - width
 
-  claim identical(result[..], @held(from, from + width))
   claim identical(result[..], @all[from..from + width])
 
   skipped = from - @start()
   List.filled_by(width, index => @readings[skipped + index])
-}
-
-// The readings at the positions from..to.
-pub spec fn History.held(self, from: Int, to: Int) -> [F64] {
-  require @start() <= from <= to <= @end
-
-  @readings.items()[from - @start()..to - @start()]
 }

@@ -177,14 +177,8 @@ pub fn Response.peak(self, margin: Margin, recovered_within: Share = 0.1) -> Pea
       and not rules.is_only_rounding(peak.height, @rounding_limit)
   }
 
-  // Nothing that stands out from the trigger on is further from the level.
-  claim if result is some(peak) {
-    every point in @points[@before..] {
-      not is_beyond(point, margin) or point.mean.abs() <= peak.height.abs()
-    }
-  }
-
-  // Its delay is that point's offset, and no earlier one that stands out is as far out.
+  // Its delay is that point's offset. No other that stands out is further out, and no earlier one
+  // is as far.
   claim if result is some(peak) {
     @points[@before + peak.delay].offset == peak.delay
       and is_peak(@points[@before..], peak.delay, margin)

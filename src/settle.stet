@@ -99,7 +99,7 @@ fn judge_first(
   claim if result.verdict is :accepted {
     history.start() <= from
       and to <= history.end
-      and every reading in history.held(from, to) { reading.is_finite() }
+      and every reading in history.all[from..to] { reading.is_finite() }
   }
 
   // Unless overlap is allowed, no other event affects any of its readings.
