@@ -1,6 +1,6 @@
 // The typical response to one label's triggers, as it stood when it was asked for.
 
-import ./average { mean_of, spread_of }
+import ./average { Average, mean_of, spread_of }
 import ./label_average { LabelAverage }
 import ./rules
 import ./settings { Settings }
@@ -27,9 +27,9 @@ pub type Share = F64 where 0.0 <= it < 1.0
 // Whether the mean is further from the level than this many standard errors, and than rounding
 // alone could put it.
 pub fn Point.stands_out(self, margin: Margin) -> Bool {
-  claim result == is_beyond(self, margin)
+  claim result == rules.stands_out(@mean, @standard_error, @may_be_rounding, margin)
 
-  not @may_be_rounding and exceeds_margin(@mean, @standard_error, margin)
+  mean_stands_out(@mean, @standard_error, @may_be_rounding, margin)
 }
 
 // The response over one of the settings' spans. Each window gives it one value, which is its mean
@@ -37,14 +37,13 @@ pub fn Point.stands_out(self, margin: Margin) -> Bool {
 pub data Effect { name: Text, mean: F64, spread: F64?, standard_error: F64?, may_be_rounding: Bool }
 
 pub fn Effect.stands_out(self, margin: Margin) -> Bool {
-  claim result
-    == (@standard_error is some(error) and @mean.abs() > margin * error and not @may_be_rounding)
+  claim result == rules.stands_out(@mean, @standard_error, @may_be_rounding, margin)
 
-  not @may_be_rounding and exceeds_margin(@mean, @standard_error, margin)
+  mean_stands_out(@mean, @standard_error, @may_be_rounding, margin)
 }
 
-fn exceeds_margin(mean: F64, standard_error: F64?, margin: Margin) -> Bool {
-  standard_error is some(error) and mean.abs() > margin * error
+fn mean_stands_out(mean: F64, standard_error: F64?, may_be_rounding: Bool, margin: Margin) -> Bool {
+  not may_be_rounding and standard_error is some(error) and mean.abs() > margin * error
 }
 
 pub data Peak {
@@ -103,38 +102,41 @@ pub fn of(average: LabelAverage, settings: Settings) -> Response {
     rules.rounding_limit(average.magnitude, result.points.size),
   )
 
-  count = average.count()
   limit = rounding_limit(average.magnitude, average.points.width())
   points = List.filled_by(average.points.width(), index => {
-    (mean, spread) = (average.points.mean(index), average.points.spread(index))
-    Point {
-      offset: index - settings.before,
-      mean,
-      spread,
-      standard_error: standard_error_of(spread, count),
-      may_be_rounding: is_within_rounding(mean, limit),
-    }
+    estimate(average.points, index, limit).at_offset(index - settings.before)
   })
 
   spans = List.filled_by(settings.spans.size, index => {
-    (mean, spread) = (average.spans.mean(index), average.spans.spread(index))
-    Effect {
-      name: settings.spans[index].name,
-      mean,
-      spread,
-      standard_error: standard_error_of(spread, count),
-      may_be_rounding: is_within_rounding(mean, limit),
-    }
+    estimate(average.spans, index, limit).over_span(settings.spans[index].name)
   })
 
-  Response { count, points, spans, rounding_limit: limit, before: settings.before }
+  Response { count: average.count(), points, spans, rounding_limit: limit, before: settings.before }
 }
 
-fn standard_error_of(spread: F64?, count: Size) -> F64? { (try spread) / F64(count).sqrt() }
+// What a Point and an Effect have in common.
+data Estimate { mean: F64, spread: F64?, standard_error: F64?, may_be_rounding: Bool }
 
-// A mean of 0 can't stand out anyway. Leaving it unmarked keeps its Point equal to one that a
-// caller builds without the mark.
-fn is_within_rounding(mean: F64, limit: F64) -> Bool { mean != 0.0 and mean.abs() <= limit }
+fn estimate(average: Average, index: Int, limit: F64) -> Estimate {
+  require 0 <= index < average.width()
+
+  (mean, spread) = (average.mean(index), average.spread(index))
+  standard_error = spread.map(known => known / F64(average.count).sqrt())
+
+  // A mean of 0 can't stand out anyway. Leaving it unmarked keeps its Point equal to one that a
+  // caller builds without the mark.
+  Estimate { mean, spread, standard_error, may_be_rounding: mean != 0.0 and mean.abs() <= limit }
+}
+
+fn Estimate.at_offset(self, offset: Int) -> Point {
+  Estimate { mean, spread, standard_error, may_be_rounding } = self
+  Point { offset, mean, spread, standard_error, may_be_rounding }
+}
+
+fn Estimate.over_span(self, name: Str) -> Effect {
+  Estimate { mean, spread, standard_error, may_be_rounding } = self
+  Effect { name, mean, spread, standard_error, may_be_rounding }
+}
 
 // Each reading, and each step of a sum over a window, can be off by about 1e-16 of the magnitude.
 // Those errors add up along the window, so the limit grows with its width. Below the smallest
@@ -254,9 +256,7 @@ spec fn fits_count(spread: F64?, standard_error: F64?, count: Size) -> Bool {
 }
 
 spec fn is_beyond(point: Point, margin: F64) -> Bool {
-  point.standard_error is some(error)
-    and point.mean.abs() > margin * error
-    and not point.may_be_rounding
+  rules.stands_out(point.mean, point.standard_error, point.may_be_rounding, margin)
 }
 
 // The point at `top` stands out. No other that does is further out, and no earlier one is as far.

@@ -206,3 +206,13 @@ pub spec fn rounding_limit(magnitude: F64, width: Size) -> F64 {
 }
 
 pub spec fn is_only_rounding(mean: F64, limit: F64) -> Bool { mean != 0.0 and mean.abs() <= limit }
+
+// Whether a point's or a span's mean is beyond both the margin and rounding.
+pub spec fn stands_out(
+  mean: F64,
+  standard_error: F64?,
+  may_be_rounding: Bool,
+  margin: F64,
+) -> Bool {
+  standard_error is some(error) and mean.abs() > margin * error and not may_be_rounding
+}
