@@ -20,6 +20,7 @@ import ./src/survey { Survey }
 import ./src/tally
 import ./src/trigger
 import ./src/window
+import ./src/invariants
 
 pub type Settings = settings.Settings
 pub type SettingsProblem = settings.SettingsProblem
@@ -53,7 +54,7 @@ pub type Averager {
     (@averages.get(label)?.count() else 0) == @ledger.accounts.tally(label).accepted
   }
 
-  claim settle.fits_windows(@averages, @settings)
+  claim invariants.fits_windows(@averages, @settings)
   claim @survey.describes(@history)
 
   // The history is no longer than one window and the wait for late triggers.
@@ -278,7 +279,7 @@ pub fn Averager.response(self, label: Str) -> Response? {
   claim (result is none) == (@tally(label).accepted == 0)
 
   // There's a point for each offset, made of all the label's accepted windows at that offset.
-  spec windows = settle.windows_of(@averages, label)
+  spec windows = invariants.windows_of(@averages, label)
   spec values = rules.point_values(windows, @settings)
   claim if result is some(found) {
     found.count == windows.size

@@ -12,6 +12,7 @@ import ./settings { Settings }
 import ./survey { Survey }
 import ./trigger { Outcome, Reason, Verdict }
 import ./window
+import ./invariants { fits_windows, holds_windows, keeps_counts, sees_overlaps, windows_of }
 
 // Settles every pending trigger up to the position `last`, earliest first. It's inline because it
 // runs for every reading, and usually has nothing to do.
@@ -169,10 +170,6 @@ pub spec fn averages_accepted(
   }
 }
 
-pub spec fn windows_of(averages: Map<Text, LabelAverage>, label: Str) -> [List<F64>] {
-  if averages.get(label) is some(average) { average.windows } else { [] }
-}
-
 // No label has gained or lost a trigger, and each outcome is counted under its label and verdict.
 pub spec fn counts_outcomes(now: Accounts, was: Accounts, outcomes: [Outcome]) -> Bool {
   every label: Text {
@@ -188,37 +185,4 @@ pub spec fn counts_outcomes(now: Accounts, was: Accounts, outcomes: [Outcome]) -
 
 spec fn count_with(outcomes: [Outcome], label: Str, verdict: Verdict) -> Int {
   outcomes.count(outcome => outcome.trigger.label == label and outcome.verdict == verdict)
-}
-
-// Each label's average has gained a window for each trigger that was accepted.
-spec fn keeps_counts(
-  ledger: Ledger,
-  averages: Map<Text, LabelAverage>,
-  old_ledger: Ledger,
-  old_averages: Map<Text, LabelAverage>,
-) -> Bool {
-  every label: Text {
-    (averages.get(label)?.count() else 0) - (old_averages.get(label)?.count() else 0)
-      == ledger.accounts.tally(label).accepted - old_ledger.accounts.tally(label).accepted
-  }
-}
-
-// No pending trigger's window has begun to leave the history.
-spec fn holds_windows(history: History, ledger: Ledger, settings: Settings) -> Bool {
-  every waiting in ledger.waiting() { waiting.position - settings.before >= history.start() }
-}
-
-// The latest past event isn't beyond any pending trigger's window, where it would hide a nearer
-// one.
-spec fn sees_overlaps(ledger: Ledger, settings: Settings) -> Bool {
-  every waiting in ledger.waiting() {
-    if ledger.past.latest is some(latest) { latest <= waiting.position + settings.after }
-  }
-}
-
-// Every average has at least one window, and was made with these settings, which are valid.
-pub spec fn fits_windows(averages: Map<Text, LabelAverage>, settings: Settings) -> Bool {
-  rules.are_valid(settings) and every label: Text {
-    if averages.get(label) is some(average) { average.count() > 0 and average.follows(settings) }
-  }
 }
