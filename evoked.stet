@@ -170,33 +170,9 @@ pub fn Averager.add_all(edit self, readings: [F64]) -> ignorable List<Outcome> {
     invariant appends(self, old self, readings[..index], outcomes)
     invariant settles(self, old self, outcomes)
 
-    // This reading changes neither the verdicts so far nor the windows that they accepted.
-    prove every outcome in outcomes {
-      outcome.verdict
-        == rules.verdict(outcome.trigger, @history.all + [reading], @ledger.events, @settings)
-    } by {
-      rules.verdict_ignores_later(
-        outcome.trigger,
-        @history.all,
-        [reading],
-        @ledger.events,
-        @settings,
-      )
-    }
-
     spec earlier = @history.all
     settled = @add(reading)
-    prove every label: Text {
-      identical(
-        rules.accepted_windows(outcomes + settled, label, @history.all, @settings),
-        rules.accepted_windows(outcomes, label, earlier, @settings)
-          + rules.accepted_windows(settled, label, @history.all, @settings),
-      )
-    } by {
-      rules.windows_ignore_later(outcomes, label, earlier, [reading], @settings)
-      rules.windows_join(outcomes, settled, label, @history.all, @settings)
-    }
-
+    proof rules.batch_grows(outcomes, settled, earlier, reading, @ledger.events, @settings)
     outcomes.append(settled)
   }
 

@@ -136,30 +136,13 @@ fn Ledger.close_out_pending(edit self, label: Str) -> List<Outcome> {
   var triggers = List<Trigger>()
   for index, position in positions {
     invariant closes_out(@accounts, old @accounts, label, triggers.size)
-    invariant is_in_order(triggers)
-
-    // Each of the label's triggers has moved to the list, or its position is still to come.
-    invariant every trigger: Trigger {
-      @waiting().has(trigger) == ((old self).waiting().has(trigger) and not triggers.has(trigger))
-    }
-
-    invariant every taken in triggers {
-      taken.label == label
-        and (old self).waiting().has(taken)
-        and every later in positions[index..] { taken.position <= later }
-    }
-
-    invariant every waiting in @waiting() {
-      waiting.label != label or positions[index..].has(waiting.position)
-    }
+    invariant is_partway(@waiting(), (old self).waiting(), label, triggers, positions[index..])
 
     trigger = Trigger { position, label }
     if @close_out_one(trigger) { triggers.push(trigger) }
   }
 
-  proof waits_in_order(old self)
-  proof waits_in_order(self)
-  proof splits_by_label((old self).waiting(), triggers, @waiting(), label)
+  proof took_label(self, old self, label, triggers)
   triggers.map(trigger => Outcome { trigger, verdict: :rejected(:closed_out) })
 }
 

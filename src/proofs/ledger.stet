@@ -10,6 +10,39 @@ proof fn waits_in_order(ledger: Ledger) {
   ledger.queue.is_ascending_when_valid()
 }
 
+// Each of the label's triggers has moved from the queue to `taken`, in order, or its position is
+// still to come. No other trigger has moved.
+spec fn is_partway(
+  waiting: [Trigger],
+  was_waiting: [Trigger],
+  label: Str,
+  taken: [Trigger],
+  to_come: [Int],
+) -> Bool {
+  is_in_order(taken)
+    and (every trigger: Trigger {
+      waiting.has(trigger) == (was_waiting.has(trigger) and not taken.has(trigger))
+    })
+    and (every trigger in taken {
+      trigger.label == label
+        and was_waiting.has(trigger)
+        and every later in to_come { trigger.position <= later }
+    })
+    and every trigger in waiting { trigger.label != label or to_come.has(trigger.position) }
+}
+
+// Once no position is to come, just the label's triggers have been taken.
+proof fn took_label(now: Ledger, was: Ledger, label: Str, taken: [Trigger]) {
+  require is_partway(now.waiting(), was.waiting(), label, taken, [])
+
+  claim taken == was.waiting().filter(it => it.label == label)
+  claim now.waiting() == was.waiting().filter(it => it.label != label)
+
+  waits_in_order(was)
+  waits_in_order(now)
+  splits_by_label(was.waiting(), taken, now.waiting(), label)
+}
+
 // Lists that are in order are known by their members.
 proof fn splits_by_label(all: [Trigger], taken: [Trigger], left: [Trigger], label: Str) {
   require is_in_order(all), is_in_order(taken), is_in_order(left)

@@ -2,8 +2,39 @@
 
 part of rules
 
+// One more reading changes neither a batch's verdicts so far nor the windows that they accepted, so
+// what that reading settled just goes after them.
+pub proof fn batch_grows(
+  so_far: [Outcome],
+  settled: [Outcome],
+  readings: [F64],
+  reading: F64,
+  events: [Trigger],
+  settings: Settings,
+) {
+  require are_judged(so_far, readings, events, settings)
+  require every outcome in so_far { outcome.trigger.position + settings.after < readings.size }
+
+  claim every outcome in so_far {
+    outcome.verdict == verdict(outcome.trigger, readings + [reading], events, settings)
+  } by {
+    verdict_ignores_later(outcome.trigger, readings, [reading], events, settings)
+  }
+
+  claim every label: Text {
+    identical(
+      accepted_windows(so_far + settled, label, readings + [reading], settings),
+      accepted_windows(so_far, label, readings, settings)
+        + accepted_windows(settled, label, readings + [reading], settings),
+    )
+  } by {
+    windows_ignore_later(so_far, label, readings, [reading], settings)
+    windows_join(so_far, settled, label, readings + [reading], settings)
+  }
+}
+
 // Once a window is complete, later readings have no say in its verdict.
-pub proof fn verdict_ignores_later(
+proof fn verdict_ignores_later(
   trigger: Trigger,
   readings: [F64],
   later: [F64],
@@ -17,7 +48,7 @@ pub proof fn verdict_ignores_later(
 }
 
 // Nor do they change the windows that were accepted.
-pub proof fn windows_ignore_later(
+proof fn windows_ignore_later(
   outcomes: [Outcome],
   label: Str,
   readings: [F64],
@@ -32,7 +63,7 @@ pub proof fn windows_ignore_later(
   )
 }
 
-pub proof fn windows_join(
+proof fn windows_join(
   first: [Outcome],
   second: [Outcome],
   label: Str,
