@@ -102,26 +102,28 @@ pub fn of(average: LabelAverage, settings: Settings) -> Response {
     rules.rounding_limit(average.magnitude, result.points.size),
   )
 
+  count = average.count()
   limit = rounding_limit(average.magnitude, average.points.width())
   points = List.filled_by(average.points.width(), index => {
-    estimate(average.points, index, limit).at_offset(index - settings.before)
+    estimate(average.points, index, count, limit).at_offset(index - settings.before)
   })
 
   spans = List.filled_by(settings.spans.size, index => {
-    estimate(average.spans, index, limit).over_span(settings.spans[index].name)
+    estimate(average.spans, index, count, limit).over_span(settings.spans[index].name)
   })
 
-  Response { count: average.count(), points, spans, rounding_limit: limit, before: settings.before }
+  Response { count, points, spans, rounding_limit: limit, before: settings.before }
 }
 
 // What a Point and an Effect have in common.
 data Estimate { mean: F64, spread: F64?, standard_error: F64?, may_be_rounding: Bool }
 
-fn estimate(average: Average, index: Int, limit: F64) -> Estimate {
+fn estimate(average: Average, index: Int, count: Size, limit: F64) -> Estimate {
   require 0 <= index < average.width()
+  proved require count == average.count
 
   (mean, spread) = (average.mean(index), average.spread(index))
-  standard_error = spread.map(known => known / F64(average.count).sqrt())
+  standard_error = spread.map(known => known / F64(count).sqrt())
 
   // A mean of 0 can't stand out anyway. Leaving it unmarked keeps its Point equal to one that a
   // caller builds without the mark.
