@@ -72,7 +72,13 @@ pub fn Ledger.admit(edit self, trigger: Trigger, refusal: Reason?) -> Admission 
   }
 
   // A closed-out trigger that's reported again is the same event, so it doesn't overlap itself.
-  if admission is :pending { @past.remove(trigger) }
+  if admission is :pending {
+    prove every entry in @queue.entries() {
+      entry.key == trigger or (old self).waiting().has(entry.key)
+    }
+
+    @past.remove(trigger)
+  }
 
   @accounts.admit(trigger, admission)
   admission
@@ -173,6 +179,7 @@ pub fn Ledger.first_has_neighbor(self, low: Int, high: Int) -> Bool {
 
   claim result == any event in @events { event != @waiting()[0] and low <= event.position <= high }
 
+  proof waits_in_order(self)
   if @past.has_any_in(low, high) { return true }
   @queue.iter().get(1) is some(next) and next.key.position <= high
 }

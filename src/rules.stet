@@ -60,8 +60,13 @@ pub spec fn has_too_large(window: [F64]) -> Bool {
   any reading in window { reading.abs() > 1e290 }
 }
 
+// It doesn't use `max` and `min`, which would limit the size of a proof's readings.
 pub spec fn swings_beyond(window: [F64], limit: F64) -> Bool {
-  window.max() is some(highest) and window.min() is some(lowest) and highest - lowest > limit
+  any highest in window {
+    any lowest in window {
+      (every reading in window { lowest <= reading <= highest }) and highest - lowest > limit
+    }
+  }
 }
 
 // Whether the readings that another event affects meet those of the trigger's window.

@@ -12,13 +12,11 @@ pub proof fn batch_grows(
   events: [Trigger],
   settings: Settings,
 ) {
-  require are_judged(so_far, readings, events, settings)
   require every outcome in so_far { outcome.trigger.position + settings.after < readings.size }
 
   claim every outcome in so_far {
-    outcome.verdict == verdict(outcome.trigger, readings + [reading], events, settings)
-  } by {
-    verdict_ignores_later(outcome.trigger, readings, [reading], events, settings)
+    verdict(outcome.trigger, readings + [reading], events, settings)
+      == verdict(outcome.trigger, readings, events, settings)
   }
 
   claim every label: Text {
@@ -33,21 +31,7 @@ pub proof fn batch_grows(
   }
 }
 
-// Once a window is complete, later readings have no say in its verdict.
-proof fn verdict_ignores_later(
-  trigger: Trigger,
-  readings: [F64],
-  later: [F64],
-  events: [Trigger],
-  settings: Settings,
-) {
-  require trigger.position + settings.after < readings.size
-
-  claim verdict(trigger, readings + later, events, settings)
-    == verdict(trigger, readings, events, settings)
-}
-
-// Nor do they change the windows that were accepted.
+// Later readings don't change the windows that were accepted.
 proof fn windows_ignore_later(
   outcomes: [Outcome],
   label: Str,
