@@ -6,7 +6,7 @@ import random
 const trigger_count = 100_000
 const spacing = 100
 
-fn main() -> u8 {
+fn main() {
   // A span from each offset to the window's end.
   spans =
     List.filled_by(61, index => Span { name: "from {index - 30}", first: index - 30, last: 30 })
@@ -21,9 +21,10 @@ fn main() -> u8 {
   }
 
   averager.finish()
-  response = averager.response("step") else panic("no window was accepted")
-  effect = response.span("from 0") else panic("it's in the settings")
-  Console.print("{response.count} accepted, a step of {effect.mean}")
-  is_found = effect.stands_out(5.0) and effect.mean.is_near(0.05, 0.01)
-  if response.count == trigger_count and is_found { 0 } else { 1 }
+  response = averager.response("step")
+  if response?.count != trigger_count { panic("not every window was accepted") }
+
+  effect = response?.span("from 0") else panic("it's in the settings")
+  if not effect.stands_out(5.0) { panic("the step doesn't stand out") }
+  if not effect.mean.is_near(0.05, 0.01) { panic("the step came out as {effect.mean}") }
 }

@@ -6,7 +6,7 @@ import random
 const trigger_count = 300_000
 const spacing = 100
 
-fn main() -> u8 {
+fn main() {
   var averager = Averager(Settings { before: 20, after: 30, grace: 1000, max_swing: 50.0 })
   var rng = random.new(1), positions = List.filled_by(trigger_count, index => index * spacing + 50)
   rng.shuffle(edit positions)
@@ -18,13 +18,10 @@ fn main() -> u8 {
   }
 
   averager.finish()
-  accepted = averager.tally("pulse").accepted
-  response = averager.response("pulse") else panic("no window was accepted")
-  peak = response.peak(5.0) else panic("the pulse wasn't found")
-  Console.print("{accepted} accepted, {peak.height} after {peak.delay}")
-  if accepted == trigger_count and peak.delay == 7 and peak.height.is_near(0.05, 0.01) {
-    0
-  } else {
-    1
+  if averager.tally("pulse").accepted != trigger_count { panic("not every window was accepted") }
+
+  peak = averager.response("pulse")?.peak(5.0) else panic("the pulse wasn't found")
+  if peak.delay != 7 or not peak.height.is_near(0.05, 0.01) {
+    panic("the pulse came out as {peak.height} after {peak.delay}")
   }
 }

@@ -4,7 +4,7 @@ import evoked { Averager, Settings }
 
 const half = 1_000_000
 
-fn main() -> u8 {
+fn main() {
   // The smallest heights have so few digits that a millionth of one rounds to 0.
   for height in [1.0, 1e290, 1e-320] {
     var averager = Averager(Settings { before: 1, after: 0 })
@@ -13,13 +13,10 @@ fn main() -> u8 {
       averager.add_all([0.0, if index < half { height } else { -height }])
     }
 
-    response = averager.response("door") else panic("no window was accepted")
-    if response.count != 2 * half { panic("only {response.count} windows were accepted") }
-    if response.peak(0.0) is some(peak) {
-      Console.print("windows of ±{height} have a peak of {peak.height}")
-      return 1
+    response = averager.response("door")
+    if response?.count != 2 * half { panic("not every window was accepted") }
+    if response?.peak(0.0) is some(peak) {
+      panic("windows of ±{height} have a peak of {peak.height}")
     }
   }
-
-  0
 }

@@ -2,9 +2,9 @@
 // each side of every trigger.
 
 import evoked { Averager, Outcome, Reason, Settings }
+import ./timing { Deadline }
 
 const minute = 60_000
-const time_limit = 10s
 
 fn main() {
   plain = run(Settings { before: minute, after: minute }, position => F64(position % 2))
@@ -28,12 +28,12 @@ fn main() {
 }
 
 fn run(settings: Settings, reading_at: fn(Int) -> F64) -> List<Outcome> {
-  start = Clock.monotonic()
+  deadline = Deadline()
   var averager = Averager(settings), outcomes = List<Outcome>()
   for position in 0..=12 * minute {
     if minute <= position < 11 * minute { averager.trigger("door", position) }
     outcomes.append(averager.add(reading_at(position)))
-    if Clock.monotonic() - start > time_limit { panic("the burst is taking too long") }
+    deadline.check()
   }
 
   outcomes + averager.finish()

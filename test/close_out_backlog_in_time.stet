@@ -1,10 +1,10 @@
 // Closes out many labels through the built package, while many others and their triggers remain.
 
 import evoked { Averager, FinalReport, Settings }
+import ./timing { Deadline }
 
-const narrow = Settings { before: 1, after: 1 }
+const one_each_side = Settings { before: 1, after: 1 }
 const bump = [0.0, 1.0, 0.0]
-const time_limit = 10s
 
 fn main() {
   with_triggers_given_first()
@@ -12,15 +12,15 @@ fn main() {
 }
 
 fn with_triggers_given_first() {
-  start = Clock.monotonic()
-  var averager = Averager(narrow)
+  deadline = Deadline()
+  var averager = Averager(one_each_side)
   for i in 0..20_000 {
     for k in 0..100 { averager.trigger("release {i}", 300 * i + 3 * k + 1) }
   }
 
   for i in 0..20_000 {
     for _ in 0..100 { averager.add_all(bump) }
-    last = close_out(edit averager, "release {i}", start)
+    last = close_out(edit averager, "release {i}", deadline)
     counts = (last.tally.triggers, last.tally.accepted, last.tally.rejected_for(:closed_out))
     if counts != (100, 99, 1) { panic("a report has the wrong tally") }
 
@@ -32,8 +32,8 @@ fn with_triggers_given_first() {
 }
 
 fn with_nothing_pending() {
-  start = Clock.monotonic()
-  var averager = Averager(narrow)
+  deadline = Deadline()
+  var averager = Averager(one_each_side)
   for i in 0..200_000 {
     averager.trigger("release {i}", 3 * i + 1)
     averager.add_all(bump)
@@ -41,7 +41,7 @@ fn with_nothing_pending() {
 
   averager.finish()
   for half in reverse 0..100_000 {
-    last = close_out(edit averager, "release {2 * half}", start)
+    last = close_out(edit averager, "release {2 * half}", deadline)
     if last.tally.accepted != 1 { panic("a report has the wrong tally") }
   }
 
@@ -49,11 +49,11 @@ fn with_nothing_pending() {
   left = List.filled_by(100_000, half => "release {2 * half + 1}") + ["release 0"]
   if averager.labels() != left { panic("the wrong labels are left, or they're out of order") }
 
-  for label in left { _ = close_out(edit averager, label, start) }
+  for label in left { _ = close_out(edit averager, label, deadline) }
   if averager.labels().size > 0 { panic("a label is left") }
 }
 
-fn close_out(edit averager: Averager, label: Str, start: MonotonicTime) -> FinalReport {
-  if Clock.monotonic() - start > time_limit { panic("the close-outs are taking too long") }
+fn close_out(edit averager: Averager, label: Str, deadline: Deadline) -> FinalReport {
+  deadline.check()
   averager.close_out(label)
 }

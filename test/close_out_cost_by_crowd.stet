@@ -3,6 +3,7 @@
 
 import evoked { Averager, Settings }
 import random
+import ./timing { check_similar_cost }
 
 type Crowd = labels | pending_triggers | labels_with_pending | closed_out_triggers
 type Order = oldest_first | newest_first | shuffled
@@ -10,22 +11,18 @@ type Order = oldest_first | newest_first | shuffled
 const closed_count = 10_000
 const crowd_size = 300_000
 
-fn main() -> u8 {
+fn main() {
   for crowd in Crowd.all {
     for order in Order.all {
       for has_pending in [false, true] {
-        // The second is slack for a busy machine. A pass over the crowd each time takes far longer.
-        allowed = time_close_outs(none, order, has_pending) * 10 + 1s
-        taken = time_close_outs(crowd, order, has_pending)
-        if taken > allowed {
-          Console.print("closing out {order.name} among {crowd.name} took {taken}")
-          return 1
-        }
+        check_similar_cost(
+          "closing out {order.name} among {crowd.name}",
+          easy: time_close_outs(none, order, has_pending),
+          hard: time_close_outs(crowd, order, has_pending),
+        )
       }
     }
   }
-
-  0
 }
 
 fn time_close_outs(crowd: Crowd?, order: Order, has_pending: Bool) -> Duration {

@@ -2,27 +2,24 @@
 // every reason through the built package, in narrow windows and in ones a thousand times as wide.
 
 import evoked { Averager, Reason, Settings }
+import ./timing { check_similar_cost }
 
 const narrow = 50
 const wide = 50_000
 const reading_count = 300_000
 
-fn main() -> u8 {
+fn main() {
   for reason in Reason.all {
     for spacing in [1, 7] {
       for limits_swing in [false, true] {
-        // The second is slack for a busy machine. A pass over each wide window takes far longer.
-        allowed = time_burst(reason, narrow, spacing, limits_swing) * 10 + 1s
-        taken = time_burst(reason, wide, spacing, limits_swing)
-        if taken > allowed {
-          Console.print("a wide burst of {reason.name}, {spacing} apart, took {taken}")
-          return 1
-        }
+        check_similar_cost(
+          "a wide burst of {reason.name}, {spacing} apart,",
+          easy: time_burst(reason, narrow, spacing, limits_swing),
+          hard: time_burst(reason, wide, spacing, limits_swing),
+        )
       }
     }
   }
-
-  0
 }
 
 fn time_burst(reason: Reason, side: evoked.Length, spacing: Int, limits_swing: Bool) -> Duration {

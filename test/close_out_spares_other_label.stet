@@ -4,7 +4,7 @@ import evoked { Averager, Settings }
 
 const release_count = 500_000
 
-fn main() -> u8 {
+fn main() {
   var averager = Averager(Settings { before: 1, after: 1 })
   for release in 0..release_count {
     (label, start, height) = ("release {release}", averager.position(), F64(release))
@@ -19,14 +19,15 @@ fn main() -> u8 {
     last = averager.close_out(label)
     averager.add_all([0.0, 0.0, height, 1.0, 0.0])
     if last.response?.at(0)?.mean != height or last.tally.rejected_for(:closed_out) != 1 {
-      Console.print("{label} has the wrong report")
-      return 1
+      panic("{label} has the wrong report")
     }
   }
 
   averager.finish()
   door = averager.tally("door")
-  Console.print("{door.accepted} accepted, {door.rejected} rejected")
-  is_unaffected = door.accepted == release_count and door.rejected_for(:overlapped) == release_count
-  if is_unaffected and averager.labels() == ["door"] { 0 } else { 1 }
+  if door.accepted != release_count or door.rejected_for(:overlapped) != release_count {
+    panic("the door has {door.accepted} accepted and {door.rejected} rejected")
+  }
+
+  if averager.labels() != ["door"] { panic("the wrong labels are left") }
 }
