@@ -166,8 +166,7 @@ pub fn Averager.add_all(edit self, readings: [F64]) -> ignorable List<Outcome> {
   claim appends(self, old self, readings, result) and settles(self, old self, result)
 
   var outcomes = List<Outcome>()
-  for index, reading in readings {
-    invariant appends(self, old self, readings[..index], outcomes)
+  for reading in readings {
     invariant settles(self, old self, outcomes)
 
     spec earlier = @history.all

@@ -121,7 +121,7 @@ pub fn Ledger.record_verdict(edit self, verdict: Verdict) -> Trigger {
 }
 
 // Rejects a label's pending triggers and removes its account, and returns its last tally and their
-// outcomes. Every other trigger up to the position `last_due` has been judged.
+// outcomes. `last_due` is the last position at which a trigger's wait is over.
 pub fn Ledger.close_out(edit self, label: Str, last_due: Int) -> (Tally, List<Outcome>) {
   claim @past.latest == old @past.latest or (@past.latest else last_due) <= last_due
 

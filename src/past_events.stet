@@ -4,8 +4,8 @@ import sorted { SortedMap }
 import ./trigger { Trigger }
 
 pub type PastEvents {
-  // The latest position of any event but those in `closed_out`. Windows are judged in order, and
-  // none ends before this, so one that reaches back to an earlier event includes this one too.
+  // The latest position of any event but those in `closed_out`. No pending trigger's window ends
+  // before this, so one that's overlapped by an earlier event is overlapped by this one too.
   pub readonly latest: Int? = none,
   // Events that were pending when their label was closed out. They may be far ahead of the next
   // window, so each is kept until it's folded into `latest`.

@@ -33,6 +33,8 @@ pub fn Survey.move_to(edit self, from: Size, width: Length, history: History) ->
   }
 
   behind = @behind[@pivot - from]
+
+  // The two sides share the pivot, and together cover the window.
   proof joins(behind, @ahead, history.all, from, @pivot + 1, @pivot, to)
   behind.join(@ahead)
 }

@@ -39,7 +39,6 @@ proof fn took_label(now: Ledger, was: Ledger, label: Str, taken: [Trigger]) {
   claim now.waiting() == was.waiting().filter(it => it.label != label)
 
   waits_in_order(was)
-  waits_in_order(now)
   splits_by_label(was.waiting(), taken, now.waiting(), label)
 }
 

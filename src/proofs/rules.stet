@@ -26,6 +26,7 @@ pub proof fn batch_grows(
         + accepted_windows(settled, label, readings + [reading], settings),
     )
   } by {
+    // The earlier windows are as they were, and the new ones follow them.
     windows_ignore_later(so_far, label, readings, [reading], settings)
     windows_join(so_far, settled, label, readings + [reading], settings)
   }
