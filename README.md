@@ -1,13 +1,24 @@
 # evoked
-The effect of a deployment, a door opening or a valve closing can be invisible in any one noisy
-trace. This package captures a window of readings around each trigger, subtracts the level
-beforehand, and folds the window into a running mean and spread for the trigger's label. Out come the
-typical response, its peak, its delay and its recovery time. It can also subtract a drift, and
-measure an effect's size over a span of time. It holds only a short history, and rejects windows
-that are incomplete or disturbed.
+This package finds out what an event typically does to a measurement. The effect of a deployment, a
+door opening or a valve closing can be invisible in any one noisy trace, but it shows once many
+occurrences are averaged.
 
-## Start here
-Add it to your project with `stet add PATH/TO/THIS/FOLDER local/evoked`. Then:
+You give it evenly spaced readings, and a labeled *trigger* for each event. It takes a *window* of
+readings around each trigger, subtracts the level beforehand, and averages the windows of each label.
+You get back the typical *response*, with its peak, its delay and its recovery time. It holds only a
+short history of readings, and it rejects windows that are incomplete or disturbed.
+
+## A first use
+Make a project, and add this package to it:
+
+```sh
+stet new trial tool empty
+cd trial
+stet add PATH/TO/THIS/FOLDER local/evoked
+```
+
+Put this program in src/main.stet, and run it with `stet run`. A door opens three times, and the
+temperature dips after each, but the sensor glitches the third time.
 
 ```stet
 import local/evoked { Averager, Settings }
@@ -35,23 +46,26 @@ fn main() {
 peak of -4.0, 1 after the trigger
 recovered 2 later
 ```
-demo/main.stet streams a noisy day of latencies, and draws what deployments do to them. Build and run
-it with `stet build demo/main.stet -o tmp/demo && tmp/demo`.
 
-## Time is counted in readings
-Readings are evenly spaced, and numbered from 0. A trigger's position is the number of the reading at
-which it happened, so for a timestamp, divide the time since the first reading by the interval.
-`position()` is the next reading's number. Delays and recovery times are in readings too.
+For a larger example, demo/main.stet streams a noisy day of latencies, and draws what deployments do
+to them. In this package's folder, run `stet build demo/main.stet -o tmp/demo && tmp/demo`.
 
-Triggers can come in any order, and as early as you like. **With recorded data, give the triggers
-first.** In a live stream, a trigger can be up to `after + grace` readings behind `position()`, and
-you get the same answers as if it had been on time. To allow for that, a verdict comes
-`after + grace` readings after its window ends, or just `grace` if you allow overlap. **Call
-`finish()` when the data ends,** or the last windows will still be pending. It also rejects and forgets
-triggers that are still to come, so give a further recording's triggers after it.
+## Using it on your own data
+**Time is counted in readings,** which are numbered from 0. A trigger's position is the number of the
+reading at which it happened, so for a timestamp, divide the time since the first reading by the
+interval. An offset is a distance from a trigger. Delays and recovery times are in readings too.
 
-If you see `too_late`, raise `grace`. A window that such an event disturbed may already have been
-accepted, and a verdict is final.
+**With recorded data, give the triggers first.** They can come in any order, and as early as you
+like. In a live stream, a trigger can be up to `after + grace` readings behind `position()`, which is
+the next reading's number, and you get the same answers as if it had been on time.
+
+**Call `finish()` when the data ends,** or the last windows will still be pending. It also rejects and
+forgets triggers that are still to come, so give a further recording's triggers after it.
+
+**Choose a generous margin.** The 4.0 in `peak(4.0)` is how many standard errors a mean has to be from
+the level to stand out. With few windows, noise alone often gets that far, as "The peak" shows.
+
+You have to set `before` and `after`, and the other settings have defaults.
 
 | Setting | Meaning |
 |-|-|
@@ -62,6 +76,93 @@ accepted, and a verdict is final.
 | `grace` | Further readings to wait for late triggers, which delays each verdict as long. 0 by default. |
 | `subtracts_trend` | Whether to subtract each window's trend in place of its level. It needs `before` to be at least 2. False by default. |
 | `spans` | Ranges of offsets to measure the effect over, each a `Span { name, first, last }`. None by default. |
+
+## What can mislead you
+- With `allows_overlap`, windows that share readings count as separate evidence, so noise can pass
+  for an effect.
+- `max_swing` can reject just the windows that have the effect, and so hide it. Look at the tally's
+  rejections.
+- A drift can pass for an effect. `subtracts_trend` removes a straight one, but not a curved one.
+- In noise, a lasting step can get a recovery time, though it never ends.
+- A few windows of coarse readings, such as 0s and 1s, can agree by chance. Their spread is then 0,
+  and no margin protects you from a false peak.
+- Subtracting a constant, as "Rounding" advises, lowers the rounding limit but leaves the readings'
+  own errors, so a straight line can then stand out.
+- Two labels on one event overlap each other, so both triggers are rejected unless you allow overlap.
+- With recorded data and a daily close-out, give the triggers a day at a time. A close-out rejects
+  all of its label's pending triggers, including those of later days.
+
+## What's proved, and what's tested
+The proofs say which readings go into each level, trend, mean and spread. **That the formulas make the
+right numbers of them is only tested.** So the rules on peaks and standing out are about the means as
+they're computed, and not their exact values.
+
+These rules are proved, for calls that return, and given what Stet's own libraries claim:
+- **Every trigger is accounted for.** Each is counted once under its label, and a label's accepted,
+  pending and rejected counts add up to its triggers. The pending count is the number that really
+  are waiting, which is 0 after `finish()`. The other counts, including those by reason, follow the
+  verdicts that you were given. `labels()` has each label once, in the order of first reports. A
+  close-out starts all that afresh for its label.
+- **You're told each outcome once, on time.** `add`, `add_missing`, `add_all`, `finish` and
+  `close_out` return just the triggers that stopped being pending, in order of position and then of
+  label. None waits longer than "Why a trigger is rejected" says, and only `finish` and `close_out`
+  end a wait early.
+- **A trigger is rejected just when the table of reasons says so,** for the first that applies. So an
+  accepted window is whole, finite and within `max_swing`. Neither the trend nor any span changes a
+  verdict, or when it comes.
+- **No other event reaches into an accepted window,** unless you allow overlap. That covers the events
+  that you report in time, during the window's own recording. It doesn't cover one that's too late, or
+  that you report after `finish()`.
+- **Only accepted windows reach an average.** A label's average gains the window around each of its
+  accepted triggers, less the window's level or trend. Nothing else changes it, but for a close-out.
+- **Closing out hands back the label's response and tally, and forgets them.** The response is as it
+  stood, so it has no pending trigger's window. The tally counts those triggers as `closed_out`. The
+  label is left with no average, a tally of zeros and no place in the list. A later response is made
+  only of windows that are accepted later, which can include a pending one that you report again.
+- **Closing out leaves other labels alone.** Their tallies, averages, pending triggers and order are as
+  they were, and so are the readings and events that later verdicts go by.
+- **A response has one point for each offset,** made from that offset of every accepted window. Its
+  count is the label's number of accepted triggers, and each standard error is its point's spread
+  over the square root of that count.
+- **It has one effect for each span,** in the settings' order, made from that span's offsets of exactly
+  the same windows as the points. Its standard error comes from the same count. `span(name)` finds an
+  effect just when one has that name.
+- **A point or span stands out** just when its mean is beyond both the margin and the rounding limit.
+  That limit comes from the label's accepted windows that vary, and no others. That it covers every
+  rounding error is only tested.
+- **Bad settings are refused,** and `problem()` objects to no others. The span that it names really has
+  that problem.
+- **There's a peak just when some point from the trigger on stands out.** It's the earliest of the
+  furthest such points, and its delay is that point's offset. Its recovery time is the least that
+  fits the rule under "The peak", and is none only if no time fits.
+- **The history** never holds more readings than "Memory and speed" says, and never lets go of one that
+  a pending trigger's window needs.
+
+It's also proved that no index or integer arithmetic inside the package can panic, unless a count of
+readings or triggers passes 2^56. Nothing limits the memory that labels, or pending and closed-out
+triggers, take.
+
+These rules are only tested:
+- The formulas for levels, trends, means and spreads are right. They're compared with textbook ones in
+  a model that keeps everything, on random streams. That model checks the verdicts, counts, peaks and
+  recovery times too, and that a span's mean is the mean of its points. The points are also compared
+  with exact arithmetic, at huge and tiny levels and scales.
+- A mean's rounding error doesn't grow with the number of windows, or the length of a span.
+- With the trend on, adding a straight line to a window changes only the rounding, and a line alone
+  never stands out. The line has to be straight to within its own readings' rounding.
+- The largest readings give finite answers.
+- A live stream whose triggers are late, but in time, gives the same answers as a recording of it.
+- A whole run with close-outs gives another label the same answers, at the same times, as one without
+  them. An accepted trigger is refused if it's reported again after a close-out.
+- A burst of rejections isn't much slower in wide windows, nor is a close-out among many other labels
+  and triggers. Scripts in test/ time both.
+- After rounding, no two readings of a window differ by more than its highest and lowest do.
+
+The settings, margins and shares that you pass are checked as the program runs, and one that's out of
+range causes a panic. "The calls" says how to check them first.
+
+## The calls
+A call is a method of `Averager`, unless it's shown on another value.
 
 | Call | What it does |
 |-|-|
@@ -78,8 +179,18 @@ accepted, and a verdict is final.
 | `point.stands_out(margin)`, `effect.stands_out(margin)` | Whether the mean is more than `margin` standard errors out, and more than rounding error. That takes at least two windows. |
 | `settings.problem()` | Returns what's wrong with the settings, or none. |
 
+For a number from outside, use `Length.of`, `Size.of`, `Positive.of`, `Margin.of` or `Share.of`, which
+return none if it's out of range. Handle that none, as in `Positive.of(limit) else fail …`, since
+`max_swing` would take it to mean no limit.
+
+**Bad settings** are refused: `Averager(settings)` panics. If they come from outside, first ask
+`settings.problem()`, whose answer can be printed. It's `too_short_for_trend`, or else `reversed_span`,
+`span_outside_window` or `repeated_span_name`, each of which holds the span at fault.
+
 ## Why a trigger is rejected
-The first reason that applies is given. Each has a `description` to print.
+A trigger is pending until it gets its verdict. To allow for late triggers, that comes `after + grace`
+readings after its window ends, or just `grace` if you allow overlap. A rejection gives the first of
+these reasons that applies, and each has a `description` to print.
 
 | Reason | Meaning |
 |-|-|
@@ -92,6 +203,9 @@ The first reason that applies is given. Each has a `description` to print.
 | `reading_too_large` | A reading is infinite, or beyond ±1e290, where the sums could overflow. |
 | `swing_too_large` | Its window swings by more than `max_swing`. |
 | `overlapped` | Another event, of any label, is up to `before + after` readings earlier or `after` later. |
+
+If you see `too_late`, raise `grace`. A window that such an event disturbed may already have been
+accepted, and a verdict is final.
 
 ## The peak
 A point stands out if its mean is more than `margin` standard errors out, which takes at least two
@@ -115,6 +229,8 @@ lasting step of 3 in noise of 5 gave peaks of 5.1 on average at margin 4. A span
 standard error of 0.24.
 
 ## The size of an effect, clear of drift
+A span measures an effect over a range of offsets, and `subtracts_trend` takes out a steady drift.
+
 ```stet
 import local/evoked { Averager, Settings, Span }
 
@@ -168,10 +284,6 @@ windows, `after: 50` and normal noise of 1:
 **A curved drift can still pass for an effect,** and a longer `before` makes that worse. With the
 trend on and a drift of 0.0001 n² added to reading n of those trials, the span stood out at margin 4
 in 0.2% of them with `before: 20`, 11% with 50, and all with 100.
-
-**Bad settings** are refused: `Averager(settings)` panics. If they come from outside, first ask
-`settings.problem()`, whose answer can be printed. It's `too_short_for_trend`, or else `reversed_span`,
-`span_outside_window` or `repeated_span_name`, each of which holds the span at fault.
 
 ## Closing out a label
 When a valve is replaced, a day's report is due or a release is retired, close out its label. You
@@ -232,91 +344,17 @@ The means themselves aren't altered, and are compared as they're computed. So of
 on paper, either may be the peak.
 
 ## Memory and speed
-It holds `before + 1 + 2 * after + grace` readings (`after` fewer if you allow overlap), two more
-numbers for each reading of one window, the pending triggers, and one average and tally for each
-label. An average has a place for each offset and span. A billion readings with over a million
-triggers took 10 seconds, in under 1 MB.
+Memory doesn't grow with the length of a recording. An Averager holds `before + 1 + 2 * after + grace`
+readings (`after` fewer if you allow overlap), and two more numbers for each reading of one window. It
+also holds the pending triggers, and a tally and an average for each label. An average has a place
+for each offset and span, so close out the labels that you're done with. Their room is kept for later
+labels. Triggers that a close-out rejects are held until `finish()`, or until a later close-out once
+their wait would have ended.
 
-Each accepted window takes a few passes over its readings, and each span adds one over its offsets.
-Rejected windows share their passes, so a burst of them costs little however wide they are: 600,000
-triggers with 60,000 readings on each side took 0.2 s.
+Expect about a hundred million readings a second if triggers are sparse. Each accepted window takes a
+few passes over its readings, and each span adds one over its offsets. Rejected windows share their
+passes, so a burst of them costs little however wide they are.
 
-Triggers that a close-out rejects are held as events until `finish()`, or a later close-out once their
-wait would have ended. Thirty million labels, each closed out before the next began, took 21 seconds,
-in under 1 MB. The tables keep their empty places for later labels.
-
-A close-out makes no pass over the other labels or their pending triggers, so you can close labels out
-at any time and in any order. A backlog of a million took 0.5 s. Each of the label's own pending
-triggers adds from 0.2 to 4 microseconds, the most when they're scattered among ten million others and
-labels are closed in a random order. `labels()` sorts the labels that are left, so call it once for a
-backlog, and not before each close-out.
-
-## What's proved, and what's tested
-The proofs say which readings go into each level, trend, mean and spread. **That the formulas make the
-right numbers of them is only tested.** So the rules on peaks and standing out are about the means as
-they're computed, and not their exact values.
-
-Proved, for calls that return, and given what Stet's own libraries claim:
-- **Every trigger is accounted for.** Each is counted once under its label, and a label's accepted,
-  pending and rejected counts add up to its triggers. The pending count is the number that really
-  are waiting, which is 0 after `finish()`. The other counts, including those by reason, follow the
-  verdicts that you were given. `labels()` has each label once, in the order of first reports. A
-  close-out starts all that afresh for its label.
-- **You're told each outcome once, on time.** `add`, `add_missing`, `add_all`, `finish` and
-  `close_out` return just the triggers that stopped being pending, in order of position and then of
-  label. None waits longer than is said above, and only `finish` and `close_out` end a wait early.
-- **A trigger is rejected just when the table of reasons says so,** for the first that applies. So an
-  accepted window is whole, finite and within `max_swing`. Neither the trend nor any span changes a
-  verdict, or when it comes.
-- **No other event reaches into an accepted window,** unless you allow overlap. That covers the events
-  that you report in time, during the window's own recording. It doesn't cover one that's too late, or
-  that you report after `finish()`.
-- **Only accepted windows reach an average.** A label's average gains the window around each of its
-  accepted triggers, less the window's level or trend. Nothing else changes it, but for a close-out.
-- **Closing out hands back the label's response and tally, and forgets them.** The response is as it
-  stood, so it has no pending trigger's window. The tally counts those triggers as `closed_out`. The
-  label is left with no average, a tally of zeros and no place in the list. A later response is made
-  only of windows that are accepted later, which can include a pending one that you report again.
-- **Closing out leaves other labels alone.** Their tallies, averages, pending triggers and order are as
-  they were, and so are the readings and events that later verdicts go by.
-- **A response has one point for each offset,** made from that offset of every accepted window. Its
-  count is the label's number of accepted triggers, and each standard error is its point's spread
-  over the square root of that count.
-- **It has one effect for each span,** in the settings' order, made from that span's offsets of exactly
-  the same windows as the points. Its standard error comes from the same count. `span(name)` finds an
-  effect just when one has that name.
-- **A point or span stands out** just when its mean is beyond both the margin and the rounding limit.
-  That limit comes from the label's accepted windows that vary, and no others. That it covers every
-  rounding error is only tested.
-- **Bad settings are refused,** and `problem()` objects to no others. The span that it names really has
-  that problem.
-- **There's a peak just when some point from the trigger on stands out.** It's the earliest of the
-  furthest such points, and its delay is that point's offset. Its recovery time is the least that
-  fits the rule under "The peak", and is none only if no time fits.
-- **The history** never holds more readings than "Memory and speed" says, and never lets go of one that
-  a pending trigger's window needs.
-
-It's also proved that no index or integer arithmetic inside the package can panic, unless a count of
-readings or triggers passes 2^56. Nothing limits the memory that labels, or pending and closed-out
-triggers, take.
-
-Only tested:
-- The formulas for levels, trends, means and spreads. They're compared with textbook ones in a model
-  that keeps everything, on random streams. That model checks the verdicts, counts, peaks and recovery
-  times too, and that a span's mean is the mean of its points. The points are also compared with exact
-  arithmetic, at huge and tiny levels and scales.
-- That a mean's rounding error doesn't grow with the number of windows, or the length of a span.
-- That, with the trend on, adding a straight line to a window changes only the rounding, and that a
-  line alone never stands out. The line has to be straight to within its own readings' rounding.
-- That the largest readings give finite answers.
-- That a live stream whose triggers are late, but in time, gives the same answers as a recording of it.
-- That a whole run with close-outs gives another label the same answers, at the same times, as one
-  without them, and that an accepted trigger is refused if it's reported again after a close-out.
-- That a burst of rejections isn't much slower in wide windows, nor a close-out among many other
-  labels and triggers. Scripts in test/ time both.
-- That, after rounding, no two readings of a window differ by more than its highest and lowest do.
-
-Checked at run time, where a failure would be a panic: that the settings, margins and shares that you
-pass are in range. For a number from outside, use `Length.of`, `Size.of`, `Positive.of`, `Margin.of` or
-`Share.of`, which return none instead. Handle that none, as in `Positive.of(limit) else fail …`, since
-`max_swing` would take it to mean no limit.
+A close-out takes up to a few microseconds for each of the label's own pending triggers, and makes no
+pass over other labels or theirs. So you can close labels out at any time and in any order. `labels()`
+sorts the labels on each call, so call it once for a backlog, and not before each close-out.
